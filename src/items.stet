@@ -1,0 +1,24 @@
+// The catalog of goods, which the admin keeps.
+import error
+import json { Json }
+import sql { Row }
+import server/db { Tx }
+import server/http { Created, Staff }
+import server/row_ids { Id }
+import server/verbs { Verbs }
+import ./access { Items }
+import ./units { CartonSize, Name }
+
+pub fn add_routes(edit router: http.Router<Text>) { router.change("POST /items", add_item) }
+
+data Item is Json, Row { id: Id<Items>, name: Text, carton_size: CartonSize }
+data NewItem is Json { name: Name, carton_size: CartonSize }
+
+fn add_item(admin: Staff<Text>, edit tx: Tx, new: NewItem) -> Created<Item> {
+  added = tx.execute_one<Item>("""
+    insert into {access.items_for_admin(admin)} (name, carton_size)
+    values ({new.name}, {new.carton_size})
+    on conflict (name) do nothing returning *
+    """)
+  Created(added else fail error.conflict("There's an item of that name.", code: "name_taken"))
+}
