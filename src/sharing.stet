@@ -1,0 +1,191 @@
+// Divides a shipment among the needs that it reaches.
+//
+// The rule is that each unit in turn goes to the most urgent need that's still short, then to the
+// one with the largest unmet fraction, and then to the earliest. The offices and their cartons
+// aren't an input, so rounding can't affect a share.
+//
+// Handing out units one by one would be slow. So each need is pictured as a column whose height is
+// its urgency plus its unmet fraction, and we search for the level that the shipment can cut all
+// the columns down to.
+
+import ./units { Quantity, Total, Units, Urgency }
+
+pub data Need { urgency: Urgency, quantity: Quantity, unmet: Units } where unmet <= quantity
+
+// There's a share for each need, in the same order.
+pub data Division { shares: List<Units>, left_over: Total }
+
+// The levels in one step of urgency. It's more than any two quantities multiplied, so that
+// different fractions never fall between the same two levels.
+const levels_per_urgency = 1 << 60
+const top_level = 3 * levels_per_urgency
+
+type Level = Int where 0 <= it <= top_level
+
+pub fn divide(quantity: Total, needs: [Need]) -> Division {
+  claim result.shares.size == needs.size
+  claim result.shares.sum() + result.left_over == quantity
+  claim every at, need in needs { result.shares[at] <= need.unmet }
+
+  // Nothing is held back while someone is short.
+  claim every at, need in needs { result.left_over == 0 or result.shares[at] == need.unmet }
+
+  // No unit goes to one need while another has a better right to it.
+  claim every served, a in needs {
+    every waiting, b in needs {
+      if result.shares[served] > 0 and result.shares[waiting] < b.unmet {
+        comes_first(
+          a,
+          a.unmet - result.shares[served] + 1,
+          b,
+          b.unmet - result.shares[waiting],
+          served <= waiting,
+        )
+      }
+    }
+  }
+
+  wanted = units_above(needs, 0)
+  if wanted <= quantity {
+    return Division { shares: needs.map(need => need.unmet), left_over: quantity - wanted }
+  }
+
+  level = lowest_level(quantity, needs)
+
+  // What remains is too little to reach the next level down, so it goes to the earliest of the
+  // needs that are tied there.
+  var shares = List<Units>(), spare = quantity - units_above(needs, level)
+  for at, need in needs {
+    invariant shares.size == at and spare >= 0
+    invariant shares.sum() + spare + needs[at..].sum(rest => rest.units_above(level)) == quantity
+    invariant spare == 0
+      or shares.sum() + needs[at..].sum(rest => rest.units_above(level - 1)) > quantity
+    invariant every i in 0..at {
+      needs[i].units_above(level) <= shares[i] <= needs[i].units_above(level - 1)
+        and (spare == 0 or shares[i] == needs[i].units_above(level - 1))
+    }
+
+    invariant every i in 0..at {
+      every j in i + 1..at {
+        shares[i] == needs[i].units_above(level - 1) or shares[j] == needs[j].units_above(level)
+      }
+    }
+
+    sure = need.units_above(level)
+    extra = min(spare, need.units_above(level - 1) - sure)
+    shares.push(sure + extra)
+    spare -= extra
+  }
+
+  prove every served, a in needs {
+    every waiting, b in needs {
+      if shares[served] > 0 and shares[waiting] < b.unmet {
+        comes_first(
+          a,
+          a.unmet - shares[served] + 1,
+          b,
+          b.unmet - shares[waiting],
+          served <= waiting,
+        )
+      }
+    }
+  } by {
+    cutting_is_fair(a, shares[served], b, shares[waiting], level, served <= waiting)
+  }
+
+  Division { shares, left_over: 0 }
+}
+
+// Whether `a`, when it lacks `a_unmet` units, gets a unit before `b` does when it lacks `b_unmet`.
+spec fn comes_first(a: Need, a_unmet: Int, b: Need, b_unmet: Int, is_a_earlier: Bool) -> Bool {
+  if a.urgency != b.urgency { return a.urgency.rank > b.urgency.rank }
+  if a_unmet * b.quantity == b_unmet * a.quantity { return is_a_earlier }
+  a_unmet * b.quantity > b_unmet * a.quantity
+}
+
+// The lowest level that `quantity` units can cut every need down to.
+fn lowest_level(quantity: Total, needs: [Need]) -> Level {
+  proved require units_above(needs, 0) > quantity
+  claim result > 0 and units_above(needs, result) <= quantity < units_above(needs, result - 1)
+
+  var too_low: Level = 0, reached: Level = top_level
+  while reached - too_low > 1 {
+    middle = too_low + (reached - too_low) / 2
+    if units_above(needs, middle) <= quantity { reached = middle } else { too_low = middle }
+  }
+
+  reached
+}
+
+fn units_above(needs: [Need], level: Level) -> Int { needs.sum(need => need.units_above(level)) }
+
+// How many units it takes to cut this need down to `level`.
+fn Need.units_above(self, level: Level) -> Units {
+  height = level - @urgency.rank * levels_per_urgency
+  if height <= 0 { return @unmet }
+  below = i128(height) * @quantity / levels_per_urgency
+  if below >= @unmet { 0 } else { @unmet - Int(below) }
+}
+
+// ## Why cutting at a level follows the rule
+
+// Whether the need's column stands above `level` when it lacks `unmet` units.
+spec fn is_above(need: Need, unmet: Int, level: Int) -> Bool {
+  unmet * levels_per_urgency > (level - need.urgency.rank * levels_per_urgency) * need.quantity
+}
+
+proof fn cut_is_exact(need: Need, unmet: Int, level: Level) {
+  require 1 <= unmet <= need.unmet
+  claim is_above(need, unmet, level) == (unmet > need.unmet - need.units_above(level))
+}
+
+// A column that's above one level is no lower than a column that isn't above the next.
+proof fn levels_keep_order(a: Need, a_unmet: Int, b: Need, b_unmet: Int, level: Int) {
+  require 1 <= a_unmet <= a.quantity, 1 <= b_unmet <= b.quantity
+  require is_above(a, a_unmet, level - 1), not is_above(b, b_unmet, level)
+  claim comes_first(a, a_unmet, b, b_unmet, true)
+
+  if a.urgency == b.urgency {
+    height = level - a.urgency.rank * levels_per_urgency
+    prove a_unmet * levels_per_urgency * b.quantity > (height - 1) * a.quantity * b.quantity
+    prove b_unmet * levels_per_urgency * a.quantity <= height * a.quantity * b.quantity
+    prove a.quantity * b.quantity < levels_per_urgency
+  }
+}
+
+proof fn ties_stand_level(a: Need, a_unmet: Int, b: Need, b_unmet: Int, level: Int) {
+  require a.urgency == b.urgency, a_unmet * b.quantity == b_unmet * a.quantity
+  claim is_above(a, a_unmet, level) == is_above(b, b_unmet, level)
+
+  height = level - a.urgency.rank * levels_per_urgency
+  prove is_above(a, a_unmet, level)
+    == (a_unmet * levels_per_urgency * b.quantity > height * a.quantity * b.quantity)
+  prove is_above(b, b_unmet, level)
+    == (b_unmet * levels_per_urgency * a.quantity > height * a.quantity * b.quantity)
+}
+
+proof fn cutting_is_fair(
+  a: Need,
+  a_share: Int,
+  b: Need,
+  b_share: Int,
+  level: Level,
+  is_a_earlier: Bool,
+) {
+  require level > 0,
+    0 < a_share <= a.units_above(level - 1),
+    b.units_above(level) <= b_share < b.unmet
+  require is_a_earlier or b_share == b.units_above(level - 1) or a_share == a.units_above(level)
+  claim comes_first(a, a.unmet - a_share + 1, b, b.unmet - b_share, is_a_earlier)
+
+  (a_unmet, b_unmet) = (a.unmet - a_share + 1, b.unmet - b_share)
+  cut_is_exact(a, a_unmet, level)
+  cut_is_exact(a, a_unmet, level - 1)
+  cut_is_exact(b, b_unmet, level)
+  cut_is_exact(b, b_unmet, level - 1)
+  levels_keep_order(a, a_unmet, b, b_unmet, level)
+  if a.urgency == b.urgency and a_unmet * b.quantity == b_unmet * a.quantity {
+    ties_stand_level(a, a_unmet, b, b_unmet, level)
+    ties_stand_level(a, a_unmet, b, b_unmet, level - 1)
+  }
+}
