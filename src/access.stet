@@ -2,26 +2,73 @@
 // functions, so a handler can't forget the rule.
 
 import keys
-import sql
+import sql { Row }
 import server/auth
-import server/http { Staff }
+import server/http { SignedIn, Staff }
 import server/row_ids
 import server/tables
+import server/verbs
 
 // ## Callers
 
 // In order of rank, since the library knows a role by its number.
 pub type Role = site | office | admin
+pub Role is Row
 
 const admin_id: Str = "admin"
 
-// The admin's token is a setting.
+data TokenOwner is Row { id: Int, kind: Role }
+
+// The admin's token is a setting. A place's is stored, as its hash.
 pub fn sign_in(request: http.SignInRequest, admin_token: keys.Key) -> auth.SignIn<Text> {
   proof = auth.verify_key("ADMIN_TOKEN", request.bearer(), admin_token) catch e {
     return auth.key_unavailable(e)
   }
 
-  auth.by_proof_lookup(proof, _ => :found(copy admin_id, Int(Role.admin)))
+  if proof is not none {
+    return auth.by_proof_lookup(proof, _ => :found(copy admin_id, Int(Role.admin)))
+  }
+
+  auth.by_hash(request.bearer(), hash => {
+    owner = Places.whole().find_by_token<TokenOwner>("token_hash", hash) else return :unknown
+    :found("{owner.id}", Int(owner.kind))
+  })
+}
+
+fn place_id(caller: SignedIn<Text>) -> Int {
+  caller.id.to_int() else panic("only the admin's id isn't a number")
+}
+
+// Anyone who's signed in. A place sees itself and all that's under it. The admin is no place, and
+// sees everything.
+pub check Viewer { place_id: Int? }
+
+pub Viewer is verbs.Caller<Text> {
+  checks = []
+  fn admit(take by: SignedIn<Text>, _given: (), edit _tx: verbs.NoDatabase) -> Viewer {
+    Viewer { place_id: if by.role == Int(Role.admin) { none } else { place_id(by) } }
+  }
+}
+
+// ## Places
+
+pub type Places {}
+
+Places is tables.Shared {
+  name = "place"
+  fixed = ["kind", "office_id", "above"]
+}
+
+pub Places is row_ids.Table {
+  Key = Int
+  fn column() -> row_ids.Column { Places.whole().ids_in("id") }
+}
+
+pub fn places_for_admin(_: Staff<Text>) -> sql.Writable<Places, sql.Everyone> { Places.rows() }
+
+pub fn Viewer.places(self) -> sql.Rows<Places> {
+  top = @place_id else return Places.rows().read_only()
+  Places.rows().where("id = {top} or above @> array[{top}::bigint]").read_only()
 }
 
 // ## Items
@@ -35,3 +82,5 @@ pub Items is row_ids.Table {
 }
 
 pub fn items_for_admin(_: Staff<Text>) -> sql.Writable<Items, sql.Everyone> { Items.rows() }
+
+pub fn items() -> sql.Rows<Items> { Items.rows().read_only() }

@@ -20,5 +20,21 @@ pub Migrations is db.Schema {
           carton_size bigint not null check (carton_size > 0))
         """,
     ),
+
+    // A place asks the office in `office_id`. `above` has that office and all those over it.
+    db.step(
+      "create_place",
+      """
+        create table place (
+          id bigserial primary key,
+          name text not null,
+          kind text not null check (kind in ('site', 'office')),
+          office_id bigint references place check (office_id < id),
+          above bigint[] not null,
+          token_hash bytea unique,
+          constraint site_has_office check (kind = 'office' or office_id is not null));
+        create index place_by_above on place using gin (above)
+        """,
+    ),
   ]
 }

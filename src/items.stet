@@ -2,14 +2,17 @@
 import error
 import json { Json }
 import sql { Row }
-import server/db { Tx }
+import server/db { Page, Tx }
 import server/http { Created, Staff }
 import server/row_ids { Id }
 import server/verbs { Verbs }
-import ./access { Items }
-import ./units { CartonSize, Name }
+import ./access { Items, Viewer }
+import ./units { CartonSize, Name, Paging }
 
-pub fn add_routes(edit router: http.Router<Text>) { router.change("POST /items", add_item) }
+pub fn add_routes(edit router: http.Router<Text>) {
+  router.change("POST /items", add_item)
+  router.query("GET /items", list_items)
+}
 
 data Item is Json, Row { id: Id<Items>, name: Text, carton_size: CartonSize }
 data NewItem is Json { name: Name, carton_size: CartonSize }
@@ -21,4 +24,8 @@ fn add_item(admin: Staff<Text>, edit tx: Tx, new: NewItem) -> Created<Item> {
     on conflict (name) do nothing returning *
     """)
   Created(added else fail error.conflict("There's an item of that name.", code: "name_taken"))
+}
+
+fn list_items(_: Viewer, edit tx: Tx, paging: Paging) -> Page<Item> {
+  tx.page<Item>(access.items(), "id", paging.page())
 }

@@ -12,9 +12,11 @@ import server/http
 import ./access { Role }
 import ./database
 import ./items
+import ./places
 
 fn add_routes(edit router: http.Router<Text>) {
   items.add_routes(edit router)
+  places.add_routes(edit router)
   router.health("/healthz", () => true)
 }
 

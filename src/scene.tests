@@ -25,3 +25,54 @@ pub fn admin() -> TestClient { with_token("admin", admin_token) }
 pub fn create_item(name: Str, carton_size: Int) -> Reply {
   admin().post("/items", json.object().put("name", name).put("carton_size", carton_size).finish())
 }
+
+// A site or an office, and a client that's signed in as it.
+pub data Party { id: Int, client: TestClient }
+
+fn create_party(name: Str, kind: Str, office: Party?) -> Party {
+  var body = json.object().put("name", name).put("kind", kind)
+  if office is some(over) { body = body.put("office_id", over.id) }
+  id = admin().post("/places", body.finish()).int_at("id")
+  Party { id, client: with_token(name, admin().post("/places/{id}/token", "").text_at("token")) }
+}
+
+pub fn create_office(name: Str, under: Party? = none) -> Party {
+  create_party(name, "office", under)
+}
+
+pub fn create_site(name: Str, under: Party) -> Party { create_party(name, "site", under) }
+
+pub fn Party.get(self, path: Str) -> Reply { @client.get(path) }
+
+// A region with two districts. Shelters "school" and "gym" ask the north, and "hall" the south.
+// Blankets come in cartons of 12.
+pub data World {
+  blankets: Int,
+  region: Party,
+  north: Party,
+  south: Party,
+  school: Party,
+  gym: Party,
+  hall: Party,
+}
+
+pub fn create_world() -> World {
+  region = create_office("region")
+  (north, south) = (create_office("north", region), create_office("south", region))
+  (school, gym) = (create_site("school", north), create_site("gym", north))
+  hall = create_site("hall", south)
+  World {
+    blankets: create_item("blanket", 12).int_at("id"),
+    region,
+    north,
+    south,
+    school,
+    gym,
+    hall,
+  }
+}
+
+// One field of each record in a list.
+pub fn column(reply: Reply, field: Str, list: Str = "items") -> List<Int> {
+  List.filled_by(reply.int_at("{list}.size"), at => reply.int_at("{list}.{at}.{field}"))
+}
