@@ -1,6 +1,7 @@
 // Who is calling, and which rows they may reach. A statement takes each table from one of these
 // functions, so a handler can't forget the rule.
 
+import error
 import keys
 import sql { Row }
 import server/auth
@@ -50,6 +51,16 @@ pub Viewer is verbs.Caller<Text> {
   }
 }
 
+pub check Site { pub readonly id: Int }
+
+pub Site is verbs.Caller<Text> {
+  checks = ["site"]
+  fn admit(take by: SignedIn<Text>, _given: (), edit _tx: verbs.NoDatabase) -> Site {
+    if by.role != Int(Role.site) { fail error.forbidden("Only a site may do that.") }
+    Site { id: place_id(by) }
+  }
+}
+
 // ## Places
 
 pub type Places {}
@@ -84,3 +95,20 @@ pub Items is row_ids.Table {
 pub fn items_for_admin(_: Staff<Text>) -> sql.Writable<Items, sql.Everyone> { Items.rows() }
 
 pub fn items() -> sql.Rows<Items> { Items.rows().read_only() }
+
+// ## Needs
+
+pub type Needs {}
+
+Needs is tables.Shared {
+  name = "need"
+  fixed = ["site_id", "item_id", "urgency", "quantity"]
+}
+
+pub fn Site.needs(self) -> sql.Writable<Needs, sql.Everyone> {
+  Needs.rows().where("site_id = {@id}")
+}
+
+pub fn Viewer.needs(self) -> sql.Rows<Needs> {
+  Needs.rows().where("site_id in (select place.id from {@places()})").read_only()
+}

@@ -36,5 +36,24 @@ pub Migrations is db.Schema {
         create index place_by_above on place using gin (above)
         """,
     ),
+
+    // A need is a site's original request.
+    db.step(
+      "create_need",
+      """
+        create table need (
+          id bigserial primary key,
+          site_id bigint not null references place,
+          item_id bigint not null references item,
+          urgency text not null check (urgency in ('routine', 'urgent', 'critical')),
+          quantity bigint not null check (quantity > 0),
+          received bigint not null default 0,
+          is_withdrawn boolean not null default false,
+          unmet bigint not null
+            generated always as (case when is_withdrawn then 0 else quantity - received end) stored,
+          constraint never_too_much check (received between 0 and quantity));
+        create index need_by_site on need (site_id, item_id)
+        """,
+    ),
   ]
 }

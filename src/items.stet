@@ -14,7 +14,7 @@ pub fn add_routes(edit router: http.Router<Text>) {
   router.query("GET /items", list_items)
 }
 
-data Item is Json, Row { id: Id<Items>, name: Text, carton_size: CartonSize }
+pub data Item is Json, Row { id: Id<Items>, name: Text, carton_size: CartonSize }
 data NewItem is Json { name: Name, carton_size: CartonSize }
 
 fn add_item(admin: Staff<Text>, edit tx: Tx, new: NewItem) -> Created<Item> {
@@ -28,4 +28,9 @@ fn add_item(admin: Staff<Text>, edit tx: Tx, new: NewItem) -> Created<Item> {
 
 fn list_items(_: Viewer, edit tx: Tx, paging: Paging) -> Page<Item> {
   tx.page<Item>(access.items(), "id", paging.page())
+}
+
+// The item that a body's `item_id` names.
+pub fn named(edit tx: Tx, item_id: Int) -> Item {
+  error.check_field("item_id", tx.find<Item>(access.items(), item_id), "isn't an item")
 }

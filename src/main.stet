@@ -12,11 +12,13 @@ import server/http
 import ./access { Role }
 import ./database
 import ./items
+import ./needs
 import ./places
 
 fn add_routes(edit router: http.Router<Text>) {
   items.add_routes(edit router)
   places.add_routes(edit router)
+  needs.add_routes(edit router)
   router.health("/healthz", () => true)
 }
 

@@ -76,3 +76,9 @@ pub fn create_world() -> World {
 pub fn column(reply: Reply, field: Str, list: Str = "items") -> List<Int> {
   List.filled_by(reply.int_at("{list}.size"), at => reply.int_at("{list}.{at}.{field}"))
 }
+
+// Returns the id of a new need.
+pub fn Party.ask(self, item_id: Int, quantity: Int, urgency: Str = "routine") -> Int {
+  body = json.object().put("item_id", item_id).put("quantity", quantity).put("urgency", urgency)
+  @client.post("/needs", body.put("is_additional", true).finish()).int_at("id")
+}

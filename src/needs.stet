@@ -1,0 +1,72 @@
+// A need is a site's original request for one item.
+import error
+import json { Json }
+import sql { Row }
+import server/db { Page, Tx }
+import server/http { Created }
+import server/row
+import server/verbs { Verbs }
+import ./access { Site, Viewer }
+import ./items
+import ./units { Paging, Quantity, Units, Urgency }
+
+pub fn add_routes(edit router: http.Router<Text>) {
+  router.change("POST /needs", add_need)
+  router.query("GET /needs", list_needs)
+  router.query("GET /needs/:id", show_need)
+}
+
+pub data Need is Row {
+  id: Int,
+  site_id: Int,
+  item_id: Int,
+  urgency: Urgency,
+  quantity: Quantity,
+  received: Units,
+  unmet: Units,
+  is_withdrawn: Bool,
+}
+
+pub Need is Json { writes_null = true }
+
+data NewNeed is Json {
+  item_id: Int,
+  quantity: Quantity,
+  urgency: Urgency,
+  is_additional: Bool = false,
+}
+
+// A site that was sent too little is tempted to ask again, so it has to say that it means more.
+fn add_need(site: Site, edit tx: Tx, new: NewNeed) -> Created<Need> {
+  _ = items.named(edit tx, new.item_id)
+  if not new.is_additional and is_waiting_for(edit tx, site, new.item_id) {
+    fail error.conflict(
+      "An earlier need for that item is still open. Set is_additional if this is on top of it.",
+      code: "already_asked",
+    )
+  }
+
+  Created(row.required(tx.execute_one<Need>("""
+    insert into {site.needs()} (site_id, item_id, urgency, quantity)
+    values ({site.id}, {new.item_id}, {new.urgency}, {new.quantity})
+    returning *
+    """)))
+}
+
+fn is_waiting_for(edit tx: Tx, site: Site, item_id: Int) -> Bool {
+  tx.one<Int>("select id from {site.needs()} where item_id = {item_id} and unmet > 0 limit 1")
+    is not none
+}
+
+data Filter is http.Query { item_id: Int? = none, site_id: Int? = none }
+
+fn list_needs(viewer: Viewer, edit tx: Tx, filter: Filter, paging: Paging) -> Page<Need> {
+  var rows = viewer.needs()
+  if filter.item_id is some(item_id) { rows = rows.where("item_id = {item_id}") }
+  if filter.site_id is some(site_id) { rows = rows.where("site_id = {site_id}") }
+  tx.page<Need>(rows, "id", paging.page())
+}
+
+fn show_need(viewer: Viewer, edit tx: Tx, id: Int) -> Need {
+  error.found(tx.find<Need>(viewer.needs(), id))
+}

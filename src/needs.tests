@@ -1,0 +1,48 @@
+import keys
+import tasks
+import server/scenarios
+import ./scene { column, create_item, create_world, with_server }
+
+with scenarios
+with Keys, keys.KeyChecks = scene.test_keys()
+
+const twenty_blankets: Str = `{"item_id":1,"quantity":20,"urgency":"urgent"}`
+
+test "only a site asks, for a real amount of a real item" {
+  with_server(() => {
+    world = create_world()
+    expect world.north.client.post("/needs", twenty_blankets).status() == 403
+    expect scene.admin().post("/needs", twenty_blankets).status() == 403
+    for (good, bad) in [(":1,", ":9,"), ("20", "0"), ("20", "1000000001"), ("urgent", "soon")] {
+      expect world.gym.client.post("/needs", twenty_blankets.replace(good, bad)).status() == 400
+    }
+
+    expect world.gym.client.post("/needs", twenty_blankets).int_at("unmet") == 20
+  })
+}
+
+test "a site can't ask again by mistake, even twice at once" {
+  with_server(() => {
+    world = create_world()
+    replies = tasks.map_index(2, _ => world.gym.client.post("/needs", twenty_blankets))
+    expect replies.map(reply => reply.status()).sorted() == [201, 409]
+    expect replies.any(reply => reply.contains("already_asked"))
+    _ = world.gym.ask(world.blankets, 5)
+    expect column(world.gym.get("/needs"), "quantity") == [20, 5]
+  })
+}
+
+test "a need is seen by its site and the offices over it" {
+  with_server(() => {
+    world = create_world()
+    tents = create_item("tent", 1).int_at("id")
+    (gym, hall) = (world.gym.ask(world.blankets, 20), world.hall.ask(tents, 3))
+    expect column(world.north.get("/needs"), "id") == [gym]
+    expect column(world.region.get("/needs"), "id") == [gym, hall]
+    expect column(world.region.get("/needs?item_id={tents}"), "id") == [hall]
+    expect column(world.region.get("/needs?site_id={world.gym.id}"), "id") == [gym]
+    expect world.gym.get("/needs/{gym}").status() == 200
+    expect world.school.get("/needs/{gym}").status() == 404
+    expect world.south.get("/needs/{gym}").status() == 404
+  })
+}
