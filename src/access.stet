@@ -61,6 +61,16 @@ pub Site is verbs.Caller<Text> {
   }
 }
 
+pub check Office { pub readonly id: Int }
+
+pub Office is verbs.Caller<Text> {
+  checks = ["office"]
+  fn admit(take by: SignedIn<Text>, _given: (), edit _tx: verbs.NoDatabase) -> Office {
+    if by.role != Int(Role.office) { fail error.forbidden("Only an office may do that.") }
+    Office { id: place_id(by) }
+  }
+}
+
 // ## Places
 
 pub type Places {}
@@ -77,9 +87,17 @@ pub Places is row_ids.Table {
 
 pub fn places_for_admin(_: Staff<Text>) -> sql.Writable<Places, sql.Everyone> { Places.rows() }
 
-pub fn Viewer.places(self) -> sql.Rows<Places> {
-  top = @place_id else return Places.rows().read_only()
+fn places_from(top: Int) -> sql.Rows<Places> {
   Places.rows().where("id = {top} or above @> array[{top}::bigint]").read_only()
+}
+
+pub fn Viewer.places(self) -> sql.Rows<Places> {
+  places_from(@place_id else return Places.rows().read_only())
+}
+
+// The places that ask this office directly.
+pub fn askers_of(office_id: Int) -> sql.Rows<Places> {
+  Places.rows().where("office_id = {office_id}").read_only()
 }
 
 // ## Items
@@ -111,4 +129,33 @@ pub fn Site.needs(self) -> sql.Writable<Needs, sql.Everyone> {
 
 pub fn Viewer.needs(self) -> sql.Rows<Needs> {
   Needs.rows().where("site_id in (select place.id from {@places()})").read_only()
+}
+
+pub fn Office.needs_under(self) -> sql.Writable<Needs, sql.Everyone> {
+  Needs.rows().where("site_id in (select place.id from {places_from(@id)})")
+}
+
+// ## Combined requests
+
+pub type Requests {}
+
+Requests is tables.Shared {
+  name = "request"
+  fixed = ["office_id", "item_id", "asked"]
+}
+
+pub fn Office.own_requests(self) -> sql.Writable<Requests, sql.Everyone> {
+  Requests.rows().where("office_id = {@id}")
+}
+
+// Its own, and those of the offices under it.
+pub fn Office.requests_under(self) -> sql.Writable<Requests, sql.Everyone> {
+  Requests.rows().where("office_id in (select place.id from {places_from(@id)})")
+}
+
+pub type Lines {}
+Lines is tables.Shared { name = "line" }
+
+pub fn Office.lines(self) -> sql.Writable<Lines, sql.Everyone> {
+  Lines.rows().where("request_id in (select request.id from {@own_requests()})")
 }

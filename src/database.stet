@@ -1,5 +1,6 @@
 // The tables, and the rules that the database keeps whichever route or program writes to it.
 import server/db
+import server/db_rules
 import server/idempotency_sql
 
 pub type Migrations {}
@@ -53,6 +54,69 @@ pub Migrations is db.Schema {
             generated always as (case when is_withdrawn then 0 else quantity - received end) stored,
           constraint never_too_much check (received between 0 and quantity));
         create index need_by_site on need (site_id, item_id)
+        """,
+    ),
+
+    // A combined request has a line for each need and each lower request (a part) that it rolled
+    // together. Lines are history. What holds a need or a part now is one column of its own row,
+    // `request_id` or `parent_id`, so it can't be in two at once.
+    db.step(
+      "create_request",
+      """
+        create table request (
+          id bigserial primary key,
+          office_id bigint not null references place,
+          item_id bigint not null references item,
+          parent_id bigint references request check (parent_id > id),
+          combined bigint not null,
+          from_stock bigint not null check (from_stock >= 0),
+          carton_size bigint not null check (carton_size > 0),
+          asked bigint not null check (asked % carton_size = 0),
+          rounding bigint not null check (rounding between 0 and asked),
+          unmet bigint not null check (unmet >= 0),
+          lines_in_all bigint not null,
+          is_closed boolean not null default false,
+          status text not null generated always as
+            (case when is_closed then 'closed' when unmet = 0 then 'filled' else 'open' end) stored,
+          constraint closed_is_loose check (parent_id is null or not is_closed));
+        create index request_by_office on request (office_id, item_id);
+        create index request_by_parent on request (parent_id);
+        create index place_by_office on place (office_id);
+
+        alter table need add column request_id bigint references request;
+        create index need_by_request on need (request_id);
+
+        create table line (
+          id bigserial primary key,
+          request_id bigint not null references request,
+          place_id bigint not null references place,
+          need_id bigint references need,
+          part_id bigint references request,
+          quantity bigint not null check (quantity > 0),
+          check ((need_id is null) <> (part_id is null)),
+          unique (need_id, request_id),
+          unique (part_id, request_id));
+        create index line_by_request on line (request_id, id)
+        """,
+    ),
+    db_rules.always(
+      "held_until_closed",
+      "line",
+      """
+        exists (select 1 from request where request.id = line.request_id and request.is_closed)
+          <> (exists (select 1 from need
+                      where need.id = line.need_id and need.request_id = line.request_id)
+            or exists (select 1 from request part
+                       where part.id = line.part_id and part.parent_id = line.request_id))
+        """,
+    ),
+    db_rules.always(
+      "unmet_adds_up",
+      "request",
+      """
+        is_closed or unmet =
+          (select coalesce(sum(need.unmet), 0) from need where need.request_id = request.id)
+          + (select coalesce(sum(part.unmet), 0) from request part where part.parent_id = request.id)
         """,
     ),
   ]

@@ -10,6 +10,7 @@ import server/config
 import server/db { Db, Tx }
 import server/http
 import ./access { Role }
+import ./combining
 import ./database
 import ./items
 import ./needs
@@ -19,6 +20,7 @@ fn add_routes(edit router: http.Router<Text>) {
   items.add_routes(edit router)
   places.add_routes(edit router)
   needs.add_routes(edit router)
+  combining.add_routes(edit router)
   router.health("/healthz", () => true)
 }
 

@@ -25,6 +25,7 @@ pub data Need is Row {
   received: Units,
   unmet: Units,
   is_withdrawn: Bool,
+  request_id: Int?,  // the combined request that holds it now
 }
 
 pub Need is Json { writes_null = true }

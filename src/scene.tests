@@ -1,6 +1,7 @@
 // Helpers for tests that run the real server beside an empty database, on a simulated network.
 import json
 import keys { FakeKeys }
+import sql
 import server/db { Schema }
 import server/scenarios { Reply, TestClient, as_user }
 import server/test_db
@@ -81,4 +82,25 @@ pub fn column(reply: Reply, field: Str, list: Str = "items") -> List<Int> {
 pub fn Party.ask(self, item_id: Int, quantity: Int, urgency: Str = "routine") -> Int {
   body = json.object().put("item_id", item_id).put("quantity", quantity).put("urgency", urgency)
   @client.post("/needs", body.put("is_additional", true).finish()).int_at("id")
+}
+
+pub data Combining {
+  item_id: Int = 1,  // a World's blankets
+  need_ids: List<Int> = [],
+  request_ids: List<Int> = [],
+  carton_size: Int? = none,
+}
+
+Combining is json.Json
+
+pub fn Party.combine(self, combining: Combining) -> Reply {
+  @client.post("/requests", json.encode(combining))
+}
+
+// Sends the database a statement that doesn't come through a route, and returns why it's refused.
+pub fn refusal(statement: Sql) -> Text {
+  with db.Pool = db.new_pool(), db.Db = test_db.of_scene() {
+    _ = db.execute(db.unchecked(statement)) catch e { return e.operator_message() }
+    "it was accepted"
+  }
 }
