@@ -153,9 +153,17 @@ pub fn Office.requests_under(self) -> sql.Writable<Requests, sql.Everyone> {
   Requests.rows().where("office_id in (select place.id from {places_from(@id)})")
 }
 
+pub fn Viewer.requests(self) -> sql.Rows<Requests> {
+  Requests.rows().where("office_id in (select place.id from {@places()})").read_only()
+}
+
 pub type Lines {}
 Lines is tables.Shared { name = "line" }
 
 pub fn Office.lines(self) -> sql.Writable<Lines, sql.Everyone> {
   Lines.rows().where("request_id in (select request.id from {@own_requests()})")
+}
+
+pub fn Viewer.lines(self) -> sql.Rows<Lines> {
+  Lines.rows().where("request_id in (select request.id from {@requests()})").read_only()
 }

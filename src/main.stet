@@ -15,12 +15,14 @@ import ./database
 import ./items
 import ./needs
 import ./places
+import ./requests
 
 fn add_routes(edit router: http.Router<Text>) {
   items.add_routes(edit router)
   places.add_routes(edit router)
   needs.add_routes(edit router)
   combining.add_routes(edit router)
+  requests.add_routes(edit router)
   router.health("/healthz", () => true)
 }
 

@@ -59,12 +59,19 @@ fn is_waiting_for(edit tx: Tx, site: Site, item_id: Int) -> Bool {
     is not none
 }
 
-data Filter is http.Query { item_id: Int? = none, site_id: Int? = none }
+// `waiting_at` picks those that an office could combine now.
+data Filter is http.Query { item_id: Int? = none, site_id: Int? = none, waiting_at: Int? = none }
 
 fn list_needs(viewer: Viewer, edit tx: Tx, filter: Filter, paging: Paging) -> Page<Need> {
   var rows = viewer.needs()
   if filter.item_id is some(item_id) { rows = rows.where("item_id = {item_id}") }
   if filter.site_id is some(site_id) { rows = rows.where("site_id = {site_id}") }
+  if filter.waiting_at is some(office_id) {
+    askers = access.askers_of(office_id)
+    rows =
+      rows.where("unmet > 0 and request_id is null and site_id in (select place.id from {askers})")
+  }
+
   tx.page<Need>(rows, "id", paging.page())
 }
 

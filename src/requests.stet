@@ -1,7 +1,20 @@
 // A combined request is what an office asks for, on behalf of the places that asked it.
+import error
+import format
 import json { Json }
 import sql { Row }
-import ./units { CartonSize, Total }
+import server/db { Page, Tx }
+import server/http
+import server/verbs { Verbs }
+import ./access { Requests, Viewer }
+import ./needs { Need }
+import ./units { CartonSize, Paging, Total }
+
+pub fn add_routes(edit router: http.Router<Text>) {
+  router.query("GET /requests", list_requests)
+  router.query("GET /requests/:id", show_request)
+  router.query("GET /requests/:id/needs", trace_needs)
+}
 
 // A filled request has met all of its needs. A closed one has let go of them.
 pub type Status = open | filled | closed
@@ -24,3 +37,56 @@ pub data Request is Row {
 }
 
 pub Request is Json { writes_null = true }
+
+// Returns the ids of `top_id` and of every request that it holds, however far down.
+pub fn ids_from(edit tx: Tx, rows: sql.Rows<Requests>, top_id: Int) -> List<Int> {
+  var found = List<Int>(), level: List<Int> = [top_id]
+  while not level.is_empty() {
+    found.extend(level)
+    level = tx.all<Int>("select id from {rows} where parent_id = any({level})")
+  }
+
+  found
+}
+
+// `waiting_at` picks those that an office could combine now.
+data Filter is http.Query {
+  item_id: Int? = none,
+  office_id: Int? = none,
+  status: Status? = none,
+  waiting_at: Int? = none,
+}
+
+fn list_requests(viewer: Viewer, edit tx: Tx, filter: Filter, paging: Paging) -> Page<Request> {
+  var rows = viewer.requests()
+  if filter.item_id is some(item_id) { rows = rows.where("item_id = {item_id}") }
+  if filter.office_id is some(office_id) { rows = rows.where("office_id = {office_id}") }
+  if filter.status is some(status) { rows = rows.where("status = {status}") }
+  if filter.waiting_at is some(office_id) {
+    askers = access.askers_of(office_id)
+    rows = rows.where(
+      "status = 'open' and parent_id is null and office_id in (select place.id from {askers})"
+    )
+  }
+
+  tx.page<Request>(rows, "id", paging.page())
+}
+
+data Line is Json, Row { place_id: Int, need_id: Int?, request_id: Int?, quantity: Total }
+data WithLines is Json { request: format.Flat<Request>, lines: List<Line> }
+
+fn show_request(viewer: Viewer, edit tx: Tx, id: Int) -> WithLines {
+  request = error.found(tx.find<Request>(viewer.requests(), id))
+  lines = tx.all<Line>("""
+    select place_id, need_id, part_id as request_id, quantity from {viewer.lines()}
+    where line.request_id = {id} order by line.id
+    """)
+  WithLines { request: format.Flat(request), lines }
+}
+
+// The original needs that a request holds, through every office in between.
+fn trace_needs(viewer: Viewer, edit tx: Tx, id: Int, paging: Paging) -> Page<Need> {
+  _ = error.found(tx.find<Request>(viewer.requests(), id))
+  holders = ids_from(edit tx, viewer.requests(), id)
+  tx.page<Need>(viewer.needs().where("request_id = any({holders})"), "id", paging.page())
+}

@@ -104,3 +104,17 @@ pub fn refusal(statement: Sql) -> Text {
     "it was accepted"
   }
 }
+
+// The ids of three needs, and of the requests that they were combined into.
+pub data Chain { school: Int, gym: Int, hall: Int, north: Int, south: Int, region: Int }
+
+// The school needs 40 blankets, the gym 10 and the hall 50. Both districts ask for 60, and the
+// region for 120, unless `carton_size` is another than the item's.
+pub fn World.request_blankets(self, carton_size: Int? = none) -> Chain {
+  (school, gym) = (@school.ask(@blankets, 40), @gym.ask(@blankets, 10))
+  hall = @hall.ask(@blankets, 50)
+  north = @north.combine(Combining { need_ids: [school, gym], carton_size }).int_at("id")
+  south = @south.combine(Combining { need_ids: [hall] }).int_at("id")
+  region = @region.combine(Combining { request_ids: [north, south] }).int_at("id")
+  Chain { school, gym, hall, north, south, region }
+}

@@ -1,0 +1,52 @@
+import keys
+import server/scenarios
+import ./scene { Combining, column, create_world, with_server }
+
+with scenarios
+with Keys, keys.KeyChecks = scene.test_keys()
+
+test "a request shows what it rolled together, and leads back to the sites" {
+  with_server(() => {
+    world = create_world()
+    chain = world.request_blankets()
+    region = world.region.get("/requests/{chain.region}")
+    expect region.int_at("asked") == 120 and region.text_at("status") == "open"
+    expect column(region, "request_id", "lines") == [chain.north, chain.south]
+    expect column(region, "quantity", "lines") == [60, 60]
+
+    north = world.region.get("/requests/{chain.north}")
+    expect column(north, "need_id", "lines") == [chain.school, chain.gym]
+
+    traced = world.region.get("/requests/{chain.region}/needs")
+    expect column(traced, "id") == [chain.school, chain.gym, chain.hall]
+    expect column(world.region.get("/requests/{chain.south}/needs"), "id") == [chain.hall]
+  })
+}
+
+test "an office can list what's waiting for it" {
+  with_server(() => {
+    world = create_world()
+    _ = world.request_blankets()
+    (gym, hall) = (world.gym.ask(world.blankets, 1), world.hall.ask(world.blankets, 1))
+    expect column(world.region.get("/needs?waiting_at={world.north.id}"), "id") == [gym]
+    expect column(world.north.get("/needs?waiting_at={world.south.id}"), "id") == []
+
+    south = world.south.combine(Combining { need_ids: [hall] }).int_at("id")
+    expect column(world.region.get("/requests?waiting_at={world.region.id}"), "id") == [south]
+  })
+}
+
+test "a request is seen by its office and those over it" {
+  with_server(() => {
+    world = create_world()
+    chain = world.request_blankets()
+    expect column(world.north.get("/requests"), "id") == [chain.north]
+    expect column(world.region.get("/requests?status=open&item_id=1"), "id").size == 3
+    expect column(world.region.get("/requests?office_id={world.south.id}"), "id") == [chain.south]
+    expect column(world.region.get("/requests?status=filled"), "id") == []
+    for outsider in [world.south, world.gym] {
+      expect outsider.get("/requests/{chain.north}").status() == 404
+      expect outsider.get("/requests/{chain.north}/needs").status() == 404
+    }
+  })
+}
