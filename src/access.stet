@@ -167,3 +167,26 @@ pub fn Office.lines(self) -> sql.Writable<Lines, sql.Everyone> {
 pub fn Viewer.lines(self) -> sql.Rows<Lines> {
   Lines.rows().where("request_id in (select request.id from {@requests()})").read_only()
 }
+
+// ## Shipments
+
+pub type Shipments {}
+Shipments is tables.Shared { name = "shipment" }
+
+pub fn Office.shipments(self) -> sql.Writable<Shipments, sql.Everyone> {
+  Shipments.rows().where("office_id = {@id}")
+}
+
+pub type Lists {}
+Lists is tables.Shared { name = "distribution_list" }
+
+pub fn Office.lists_under(self) -> sql.Writable<Lists, sql.Everyone> {
+  Lists.rows().where("office_id in (select place.id from {places_from(@id)})")
+}
+
+pub type Handovers {}
+Handovers is tables.Shared { name = "handover" }
+
+pub fn Office.handovers_under(self) -> sql.Writable<Handovers, sql.Everyone> {
+  Handovers.rows().where("office_id in (select place.id from {places_from(@id)})")
+}

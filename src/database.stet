@@ -119,5 +119,79 @@ pub Migrations is db.Schema {
           + (select coalesce(sum(part.unmet), 0) from request part where part.parent_id = request.id)
         """,
     ),
+
+    // A shipment is goods that an office shares among one of its requests' needs. Each office on
+    // the way has a distribution list, whose entries are the handovers.
+    db.step(
+      "create_shipment",
+      """
+        create table shipment (
+          id bigserial primary key,
+          request_id bigint not null references request,
+          office_id bigint not null references place,
+          item_id bigint not null references item,
+          source text not null check (source in ('delivery', 'stock')),
+          quantity bigint not null check (quantity > 0),
+          distributed bigint not null check (distributed >= 0),
+          left_over bigint not null check (left_over >= 0),
+          recorded_at timestamptz not null default now(),
+          constraint nothing_is_lost check (distributed + left_over = quantity));
+        create index shipment_by_request on shipment (request_id, id);
+        create index shipment_by_office on shipment (office_id, id);
+
+        create table distribution_list (
+          id bigserial primary key,
+          shipment_id bigint not null references shipment,
+          office_id bigint not null references place,
+          item_id bigint not null references item,
+          units bigint not null,
+          unique (shipment_id, office_id));
+        create index distribution_list_by_office on distribution_list (office_id, id);
+
+        create table handover (
+          id bigserial primary key,
+          shipment_id bigint not null,
+          office_id bigint not null,
+          to_id bigint not null references place,
+          need_id bigint references need,
+          part_id bigint references request,
+          units bigint not null check (units >= 0),
+          still_unmet bigint not null check (still_unmet >= 0),
+          check ((need_id is null) <> (part_id is null)),
+          foreign key (shipment_id, office_id) references distribution_list (shipment_id, office_id),
+          unique (need_id, shipment_id),
+          unique (part_id, shipment_id));
+        create index handover_by_office on handover (shipment_id, office_id);
+        create index handover_by_recipient on handover (shipment_id, to_id)
+        """,
+    ),
+    db_rules.always(
+      "sites_get_what_is_distributed",
+      "shipment",
+      """
+        distributed = (select coalesce(sum(units), 0) from handover
+                       where handover.shipment_id = shipment.id and handover.need_id is not null)
+        """,
+    ),
+    db_rules.always(
+      "office_passes_on_what_it_gets",
+      "distribution_list",
+      """
+        units = (select coalesce(sum(given.units), 0) from handover given
+                 where given.shipment_id = distribution_list.shipment_id
+                   and given.office_id = distribution_list.office_id)
+        and units = (select coalesce(sum(got.units), 0) from handover got
+                     where got.shipment_id = distribution_list.shipment_id
+                       and got.to_id = distribution_list.office_id)
+          + (select coalesce(sum(shipment.distributed), 0) from shipment
+             where shipment.id = distribution_list.shipment_id
+               and shipment.office_id = distribution_list.office_id)
+        """,
+    ),
+    db_rules.always(
+      "received_adds_up",
+      "need",
+      "received = (select coalesce(sum(units), 0) from handover where handover.need_id = need.id)",
+    ),
   ]
 }

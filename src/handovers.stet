@@ -1,4 +1,5 @@
 // Turns the sites' shares into what each office has to pass to each place that asked it.
+import sql { Row }
 import ./units { Total, Units }
 
 // One of the requests that a shipment goes through. Only the top one has no parent.
@@ -8,7 +9,7 @@ pub data Holder { id: Int, office_id: Int, parent_id: Int?, unmet: Total }
 pub data Share { need_id: Int, site_id: Int, holder_id: Int, units: Units, unmet: Units }
 
 // It's either to a site for a need, or to a lower office for its request.
-pub data Handover {
+pub data Handover is Row {
   office_id: Int,
   to_id: Int,
   need_id: Int? = none,

@@ -16,6 +16,7 @@ import ./items
 import ./needs
 import ./places
 import ./requests
+import ./shipments
 
 fn add_routes(edit router: http.Router<Text>) {
   items.add_routes(edit router)
@@ -23,6 +24,7 @@ fn add_routes(edit router: http.Router<Text>) {
   needs.add_routes(edit router)
   combining.add_routes(edit router)
   requests.add_routes(edit router)
+  shipments.add_routes(edit router)
   router.health("/healthz", () => true)
 }
 

@@ -2,6 +2,7 @@
 import json
 import keys { FakeKeys }
 import sql
+import uuid
 import server/db { Schema }
 import server/scenarios { Reply, TestClient, as_user }
 import server/test_db
@@ -118,3 +119,15 @@ pub fn World.request_blankets(self, carton_size: Int? = none) -> Chain {
   region = @region.combine(Combining { request_ids: [north, south] }).int_at("id")
   Chain { school, gym, hall, north, south, region }
 }
+
+fn Party.send_goods(self, path: Str, quantity: Int, key: Str?) -> Reply {
+  client = @client.with_header("idempotency-key", key else uuid.v4(Random.bytes(16)).text())
+  client.post(path, json.object().put("quantity", quantity).finish())
+}
+
+pub fn Party.deliver(self, request_id: Int, quantity: Int, key: Str? = none) -> Reply {
+  @send_goods("/requests/{request_id}/deliveries", quantity, key)
+}
+
+// What each need has received, from the oldest to the newest.
+pub fn World.received(self) -> List<Int> { column(@region.get("/needs"), "received") }

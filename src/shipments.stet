@@ -1,0 +1,142 @@
+// Records goods that have arrived, and shares them down to the sites.
+import error
+import json { Json }
+import sql { Row }
+import server/db { Tx }
+import server/http { Created }
+import server/row
+import server/verbs { Verbs }
+import ./access { Office }
+import ./handovers { Handover, Holder, Share }
+import ./needs { Need }
+import ./requests { Request }
+import ./sharing
+import ./units { Total }
+
+// Two trucks can bring the same amount, so only a key tells a retry from a second delivery.
+pub fn add_routes(edit router: http.Router<Text>) {
+  router.change("POST /requests/:id/deliveries", deliver, key: :required)
+}
+
+pub type Source = delivery | stock
+pub Source is Json
+pub Source is Row
+
+pub data Shipment is Json, Row {
+  id: Int,
+  request_id: Int,
+  office_id: Int,
+  item_id: Int,
+  source: Source,
+  quantity: Total,
+  distributed: Total,
+  left_over: Total,
+  recorded_at: Moment,
+}
+
+type Amount = Total where it > 0
+data Goods is Json { quantity: Amount }
+
+fn deliver(office: Office, edit tx: Tx, id: Int, goods: Goods) -> Created<Shipment> {
+  request = error.found(tx.find<Request>(office.own_requests(), id))
+
+  // What comes down from the office above was counted when it arrived there.
+  if request.parent_id is not none {
+    fail error.conflict(
+      "That request's deliveries are recorded by the office above.",
+      code: "already_combined",
+    )
+  }
+
+  Created(share_down(edit tx, office, request, :delivery, goods.quantity))
+}
+
+fn share_down(
+  edit tx: Tx,
+  office: Office,
+  top: Request,
+  source: Source,
+  quantity: Amount,
+) -> Shipment {
+  holder_ids = requests.ids_from(edit tx, office.requests_under().read_only(), top.id)
+  holders = tx.all<Request>("select * from {office.requests_under()} where id = any({holder_ids})")
+  short = tx.all<Need>("""
+    select * from {office.needs_under()} where request_id = any({holder_ids}) and unmet > 0
+    order by id
+    """)
+
+  division = sharing.divide(quantity, short.map(need => sharing.Need {
+    urgency: need.urgency,
+    quantity: need.quantity,
+    unmet: need.unmet,
+  }))
+
+  shipment = row.required(tx.execute_one<Shipment>("""
+    insert into {office.shipments()}
+      (request_id, office_id, item_id, source, quantity, distributed, left_over)
+    values ({top.id}, {office.id}, {top.item_id}, {source}, {quantity}, {division.shares.sum()},
+      {division.left_over})
+    returning *
+    """))
+
+  planned = handovers.plan(
+    holders.map(request => as_holder(request, top)),
+    List.filled_by(short.size, at => as_share(short[at], division.shares[at])),
+  )
+  save_lists(edit tx, office, shipment, planned)
+  count_as_received(edit tx, office, shipment, planned)
+  shipment
+}
+
+fn as_holder(request: Request, top: Request) -> Holder {
+  parent_id = if request.id == top.id { none } else { request.parent_id }
+  Holder { id: request.id, office_id: request.office_id, parent_id, unmet: request.unmet }
+}
+
+fn as_share(need: Need, share: units.Units) -> Share {
+  holder_id = need.request_id else panic("it was found by its request")
+  Share { need_id: need.id, site_id: need.site_id, holder_id, units: share, unmet: need.unmet }
+}
+
+data NewList is Row { shipment_id: Int, office_id: Int, item_id: Int, units: Int }
+data NewHandover is Row { shipment_id: Int, handover: Handover }
+
+fn save_lists(edit tx: Tx, office: Office, shipment: Shipment, planned: [Handover]) {
+  var totals = Map.of_pairs([(office.id, 0)])
+  for handover in planned {
+    totals.get_or_insert(handover.office_id, 0) += handover.units
+  }
+
+  lists = totals.map((office_id, total) => NewList {
+    shipment_id: shipment.id,
+    office_id,
+    item_id: shipment.item_id,
+    units: total,
+  })
+
+  _ = tx.insert_all(office.lists_under(), lists)
+  _ = tx.insert_all(
+    office.handovers_under(),
+    planned.map(handover => NewHandover { shipment_id: shipment.id, handover }),
+  )
+}
+
+fn count_as_received(edit tx: Tx, office: Office, shipment: Shipment, planned: [Handover]) {
+  given = planned.filter(handover => handover.units > 0)
+  tx.execute("""
+    update {office.needs_under()} set received = received + (
+      select handover.units from {office.handovers_under()}
+      where handover.need_id = need.id and handover.shipment_id = {shipment.id})
+    where id = any({given.filter_map(handover => handover.need_id)})
+    """)
+  tx.execute("""
+    update {office.requests_under()} set unmet = (
+      select handover.still_unmet from {office.handovers_under()}
+      where handover.part_id = request.id and handover.shipment_id = {shipment.id})
+    where id = any({given.filter_map(handover => handover.part_id)})
+    """)
+  tx.must_change("""
+    update {office.own_requests()} set unmet = unmet - {shipment.distributed}
+    where id = {shipment.request_id}
+    """)
+}

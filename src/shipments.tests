@@ -1,0 +1,101 @@
+import keys
+import tasks
+import server/scenarios
+import ./scene { Combining, column, create_world, refusal, with_server }
+
+with scenarios
+with Keys, keys.KeyChecks = scene.test_keys()
+
+test "a short delivery reaches the sites, and the shortfall stays open until the next" {
+  with_server(() => {
+    world = create_world()
+    chain = world.request_blankets()
+    first = world.region.deliver(chain.region, 60)
+    expect first.int_at("distributed") == 60 and first.int_at("left_over") == 0
+    expect world.received() == [24, 6, 30]
+    expect column(world.region.get("/requests?status=open"), "unmet") == [20, 20, 40]
+    expect world.north.combine(Combining { need_ids: [chain.gym] }).contains("already_combined")
+
+    second = world.region.deliver(chain.region, 60)
+    expect second.int_at("distributed") == 40 and second.int_at("left_over") == 20
+    expect world.received() == [40, 10, 50]
+    expect column(world.region.get("/requests?status=filled"), "unmet") == [0, 0, 0]
+    expect world.region.deliver(chain.region, 12).int_at("left_over") == 12
+  })
+}
+
+test "a district that rounds up further gets no more" {
+  with_server(() => {
+    world = create_world()
+    chain = world.request_blankets(carton_size: each(1, 1000))
+    _ = world.region.deliver(chain.region, 60)
+    expect world.received() == [24, 6, 30]
+  })
+}
+
+test "urgency counts across districts" {
+  with_server(() => {
+    world = create_world()
+    (gym, hall) =
+      (world.gym.ask(world.blankets, 30), world.hall.ask(world.blankets, 30, "critical"))
+    north = world.north.combine(Combining { need_ids: [gym] }).int_at("id")
+    south = world.south.combine(Combining { need_ids: [hall] }).int_at("id")
+    _ = world.region.deliver(
+      world.region.combine(Combining { request_ids: [north, south] }).int_at("id"),
+      36,
+    )
+    expect world.received() == [6, 30]
+  })
+}
+
+test "only the office at the top records a delivery, of a real amount and with a key" {
+  with_server(() => {
+    world = create_world()
+    chain = world.request_blankets()
+    expect world.north.deliver(chain.north, 5).contains("already_combined")
+    expect world.north.deliver(chain.region, 5).status() == 404
+    expect world.region.deliver(chain.north, 5).status() == 404
+    expect world.gym.deliver(chain.region, 5).status() == 403
+    expect world.region.deliver(chain.region, 0).status() == 400
+    expect world.region.client.post("/requests/{chain.region}/deliveries", `{"quantity":5}`)
+        .status()
+      == 400
+    expect world.received() == [0, 0, 0]
+  })
+}
+
+test "deliveries that are recorded at once never give a site too much" {
+  with_server(() => {
+    world = create_world()
+    chain = world.request_blankets()
+    replies = tasks.map_index(3, _ => world.region.deliver(chain.region, 45))
+    expect replies.map(reply => reply.int_at("left_over")).sorted() == [0, 0, 35]
+    expect world.received() == [40, 10, 50]
+  })
+}
+
+test "whatever fails, a delivery that's sent again counts once" {
+  set_time_limit(5m)
+  with_server(() => {
+    world = create_world()
+    chain = world.request_blankets()
+    _ = simulate(() => world.region.deliver(chain.region, 30, key: "truck 1"))
+    expect world.region.deliver(chain.region, 30, key: "truck 1").int_at("distributed") == 30
+    expect world.received() == [12, 3, 15]
+  })
+}
+
+test "the database refuses goods that appear or vanish" {
+  with_server(() => {
+    world = create_world()
+    _ = world.region.deliver(world.request_blankets().region, 60)
+    expect refusal("update shipment set left_over = 1").contains("nothing_is_lost")
+    expect refusal("update shipment set quantity = 61, distributed = 61")
+      .contains("sites_get_what_is_distributed")
+    expect refusal("update handover set units = 29 where part_id = 1")
+      .contains("office_passes_on_what_it_gets")
+    moved: Sql = "update need set received = case id when 1 then 23 else 7 end where id < 3"
+    expect refusal(moved).contains("received_adds_up")
+    expect refusal("update need set received = quantity + 1").contains("never_too_much")
+  })
+}
