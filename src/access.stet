@@ -177,6 +177,10 @@ pub fn Office.shipments(self) -> sql.Writable<Shipments, sql.Everyone> {
   Shipments.rows().where("office_id = {@id}")
 }
 
+pub fn Viewer.shipments(self) -> sql.Rows<Shipments> {
+  Shipments.rows().where("office_id in (select place.id from {@places()})").read_only()
+}
+
 pub type Lists {}
 Lists is tables.Shared { name = "distribution_list" }
 
@@ -184,9 +188,17 @@ pub fn Office.lists_under(self) -> sql.Writable<Lists, sql.Everyone> {
   Lists.rows().where("office_id in (select place.id from {places_from(@id)})")
 }
 
+pub fn Viewer.lists(self) -> sql.Rows<Lists> {
+  Lists.rows().where("office_id in (select place.id from {@places()})").read_only()
+}
+
 pub type Handovers {}
 Handovers is tables.Shared { name = "handover" }
 
 pub fn Office.handovers_under(self) -> sql.Writable<Handovers, sql.Everyone> {
   Handovers.rows().where("office_id in (select place.id from {places_from(@id)})")
+}
+
+pub fn Viewer.handovers(self) -> sql.Rows<Handovers> {
+  Handovers.rows().where("office_id in (select place.id from {@places()})").read_only()
 }

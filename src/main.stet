@@ -12,6 +12,7 @@ import server/http
 import ./access { Role }
 import ./combining
 import ./database
+import ./distribution
 import ./items
 import ./needs
 import ./places
@@ -25,6 +26,7 @@ fn add_routes(edit router: http.Router<Text>) {
   combining.add_routes(edit router)
   requests.add_routes(edit router)
   shipments.add_routes(edit router)
+  distribution.add_routes(edit router)
   router.health("/healthz", () => true)
 }
 

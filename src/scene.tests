@@ -131,3 +131,13 @@ pub fn Party.deliver(self, request_id: Int, quantity: Int, key: Str? = none) -> 
 
 // What each need has received, from the oldest to the newest.
 pub fn World.received(self) -> List<Int> { column(@region.get("/needs"), "received") }
+
+// This office's own list for a shipment, as (name, units) for each entry.
+pub fn Party.handovers(self, shipment_id: Int) -> List<(Text, Int)> {
+  found = @get("/distribution-lists?shipment_id={shipment_id}&office_id={@id}")
+  expect found.int_at("items.size") == 1
+  list = @get("/distribution-lists/{found.int_at("items.0.id")}")
+  entries = column(list, "units", "entries")
+  expect entries.sum() == list.int_at("units")
+  List.filled_by(entries.size, at => (list.text_at("entries.{at}.to_name"), entries[at]))
+}

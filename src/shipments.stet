@@ -2,19 +2,21 @@
 import error
 import json { Json }
 import sql { Row }
-import server/db { Tx }
+import server/db { Page, Tx }
 import server/http { Created }
 import server/row
 import server/verbs { Verbs }
-import ./access { Office }
+import ./access { Office, Viewer }
 import ./handovers { Handover, Holder, Share }
 import ./needs { Need }
 import ./requests { Request }
 import ./sharing
-import ./units { Total }
+import ./units { Paging, Total }
 
-// Two trucks can bring the same amount, so only a key tells a retry from a second delivery.
 pub fn add_routes(edit router: http.Router<Text>) {
+  router.query("GET /shipments", list_shipments)
+
+  // Two trucks can bring the same amount, so only a key tells a retry from a second delivery.
   router.change("POST /requests/:id/deliveries", deliver, key: :required)
 }
 
@@ -32,6 +34,14 @@ pub data Shipment is Json, Row {
   distributed: Total,
   left_over: Total,
   recorded_at: Moment,
+}
+
+data Filter is http.Query { request_id: Int? = none }
+
+fn list_shipments(viewer: Viewer, edit tx: Tx, filter: Filter, paging: Paging) -> Page<Shipment> {
+  var rows = viewer.shipments()
+  if filter.request_id is some(request_id) { rows = rows.where("request_id = {request_id}") }
+  tx.page<Shipment>(rows, "id", paging.page())
 }
 
 type Amount = Total where it > 0
