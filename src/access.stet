@@ -153,6 +153,16 @@ pub fn Office.requests_under(self) -> sql.Writable<Requests, sql.Everyone> {
   Requests.rows().where("office_id in (select place.id from {places_from(@id)})")
 }
 
+// The requests that may hold one of a place's. It can't see them, but when it needs less, so do
+// they.
+fn requests_over(place: Int) -> sql.Writable<Requests, sql.Everyone> {
+  Requests.rows().where(
+    "office_id in (select unnest(place.above) from {Places.rows()} where place.id = {place})"
+  )
+}
+
+pub fn Office.requests_over(self) -> sql.Writable<Requests, sql.Everyone> { requests_over(@id) }
+
 pub fn Viewer.requests(self) -> sql.Rows<Requests> {
   Requests.rows().where("office_id in (select place.id from {@places()})").read_only()
 }

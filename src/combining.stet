@@ -11,6 +11,7 @@ import ./cartons
 import ./items
 import ./needs { Need }
 import ./requests { Request }
+import ./shipments
 import ./units { CartonSize, Total }
 
 pub fn add_routes(edit router: http.Router<Text>) { router.change("POST /requests", combine) }
@@ -23,6 +24,7 @@ data NewRequest is Json {
   item_id: Int,
   need_ids: List<Int> = [],
   request_ids: List<Int> = [],
+  from_stock: Total = 0,
   carton_size: CartonSize? = none,  // the item's, if it's left out
 }
 
@@ -76,18 +78,22 @@ fn combine(office: Office, edit tx: Tx, new: NewRequest) -> Created<Request> {
 
   combined = members.sum(member => member.outstanding())
   unmet = members.sum(member => member.unmet)
+  shipments.check_stock_is_needed(new.from_stock, unmet)
   carton_size = new.carton_size else item.carton_size
-  order = cartons.order(combined, unmet, 0, carton_size)
+  order = cartons.order(combined, unmet, new.from_stock, carton_size)
   request = row.required(tx.execute_one<Request>("""
     insert into {office.own_requests()}
       (office_id, item_id, combined, from_stock, carton_size, asked, rounding, unmet, lines_in_all)
-    values ({office.id}, {new.item_id}, {combined}, 0, {carton_size}, {order.asked},
-      {order.rounding}, {unmet}, {lines_in_all})
+    values ({office.id}, {new.item_id}, {combined}, {new.from_stock}, {carton_size},
+      {order.asked}, {order.rounding}, {unmet}, {lines_in_all})
     returning *
     """))
 
   hold(edit tx, office, request.id, members)
-  Created(request)
+  if new.from_stock == 0 { return Created(request) }
+
+  _ = shipments.share_down(edit tx, office, request, :stock, new.from_stock)
+  Created(row.required(tx.find<Request>(office.own_requests(), request.id)))
 }
 
 fn find_members(edit tx: Tx, office: Office, new: NewRequest) -> List<Member> {

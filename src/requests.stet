@@ -5,6 +5,7 @@ import json { Json }
 import sql { Row }
 import server/db { Page, Tx }
 import server/http
+import server/row
 import server/verbs { Verbs }
 import ./access { Requests, Viewer }
 import ./needs { Need }
@@ -47,6 +48,22 @@ pub fn ids_from(edit tx: Tx, rows: sql.Rows<Requests>, top_id: Int) -> List<Int>
   }
 
   found
+}
+
+// Takes `amount` off what's unmet in `holder_id`, and in every request above that holds it.
+pub fn reduce_unmet(
+  edit tx: Tx,
+  rows: sql.Writable<Requests, sql.Everyone>,
+  holder_id: Int?,
+  amount: Total,
+) {
+  var next = holder_id
+  while next is some(id) {
+    reduced = tx.execute_one<Request>(
+      "update {rows} set unmet = unmet - {amount} where id = {id} returning *"
+    )
+    next = row.required(reduced).parent_id
+  }
 }
 
 // `waiting_at` picks those that an office could combine now.

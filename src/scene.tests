@@ -89,6 +89,7 @@ pub data Combining {
   item_id: Int = 1,  // a World's blankets
   need_ids: List<Int> = [],
   request_ids: List<Int> = [],
+  from_stock: Int = 0,
   carton_size: Int? = none,
 }
 
@@ -127,6 +128,10 @@ fn Party.send_goods(self, path: Str, quantity: Int, key: Str?) -> Reply {
 
 pub fn Party.deliver(self, request_id: Int, quantity: Int, key: Str? = none) -> Reply {
   @send_goods("/requests/{request_id}/deliveries", quantity, key)
+}
+
+pub fn Party.fill(self, request_id: Int, quantity: Int) -> Reply {
+  @send_goods("/requests/{request_id}/stock-fills", quantity, none)
 }
 
 // What each need has received, from the oldest to the newest.

@@ -1,4 +1,5 @@
-// Records goods that have arrived, and shares them down to the sites.
+// Records goods that have arrived or come from an office's own stock, and shares them down to the
+// sites.
 import error
 import json { Json }
 import sql { Row }
@@ -18,6 +19,7 @@ pub fn add_routes(edit router: http.Router<Text>) {
 
   // Two trucks can bring the same amount, so only a key tells a retry from a second delivery.
   router.change("POST /requests/:id/deliveries", deliver, key: :required)
+  router.change("POST /requests/:id/stock-fills", fill_from_stock, key: :required)
 }
 
 pub type Source = delivery | stock
@@ -44,7 +46,7 @@ fn list_shipments(viewer: Viewer, edit tx: Tx, filter: Filter, paging: Paging) -
   tx.page<Shipment>(rows, "id", paging.page())
 }
 
-type Amount = Total where it > 0
+pub type Amount = Total where it > 0
 data Goods is Json { quantity: Amount }
 
 fn deliver(office: Office, edit tx: Tx, id: Int, goods: Goods) -> Created<Shipment> {
@@ -61,7 +63,22 @@ fn deliver(office: Office, edit tx: Tx, id: Int, goods: Goods) -> Created<Shipme
   Created(share_down(edit tx, office, request, :delivery, goods.quantity))
 }
 
-fn share_down(
+fn fill_from_stock(office: Office, edit tx: Tx, id: Int, goods: Goods) -> Created<Shipment> {
+  request = error.found(tx.find<Request>(office.own_requests(), id))
+  check_stock_is_needed(goods.quantity, request.unmet)
+  Created(share_down(edit tx, office, request, :stock, goods.quantity))
+}
+
+// An office chooses how much of its stock to use, so unlike a delivery, none is left over.
+pub fn check_stock_is_needed(quantity: Total, unmet: Total) {
+  claim fails == (quantity > unmet)
+
+  if quantity > unmet {
+    fail error.conflict("That's more than the sites still need.", code: "more_than_needed")
+  }
+}
+
+pub fn share_down(
   edit tx: Tx,
   office: Office,
   top: Request,
@@ -95,6 +112,7 @@ fn share_down(
   )
   save_lists(edit tx, office, shipment, planned)
   count_as_received(edit tx, office, shipment, planned)
+  requests.reduce_unmet(edit tx, office.requests_over(), top.parent_id, shipment.distributed)
   shipment
 }
 

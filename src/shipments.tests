@@ -99,3 +99,63 @@ test "the database refuses goods that appear or vanish" {
     expect refusal("update need set received = quantity + 1").contains("never_too_much")
   })
 }
+
+test "stock that's used while combining is shared out, and isn't asked for" {
+  with_server(() => {
+    world = create_world()
+    need_ids: List<Int> = [world.school.ask(world.blankets, 40), world.gym.ask(world.blankets, 10)]
+    expect world.north.combine(Combining { need_ids, from_stock: 51 }).contains("more_than_needed")
+
+    north = world.north.combine(Combining { need_ids, from_stock: 15 })
+    expect north.int_at("asked") == 36 and north.int_at("unmet") == 35
+    expect world.north.get("/shipments").text_at("items.0.source") == "stock"
+    expect world.north.handovers(1) == [("school", 12), ("gym", 3)]
+
+    // The sites need only 35 of the 36, so the region has nothing to order.
+    region = world.region.combine(Combining { request_ids: [north.int_at("id")], from_stock: 35 })
+    expect region.int_at("asked") == 0 and region.text_at("status") == "filled"
+    expect world.received() == [40, 10]
+  })
+}
+
+test "stock that a district gives later leaves more of the delivery for the others" {
+  with_server(() => {
+    world = create_world()
+    chain = world.request_blankets()
+    expect world.north.fill(chain.north, 51).contains("more_than_needed")
+    expect world.south.fill(chain.north, 1).status() == 404
+    expect world.north.fill(chain.north, 25).status() == 201
+    expect world.region.get("/requests/{chain.region}").int_at("unmet") == 75
+
+    _ = world.region.deliver(chain.region, 35)
+    expect world.received() == [24, 6, 30]
+  })
+}
+
+test "a district's stock and the region's delivery don't both meet the same need" {
+  with_server(() => {
+    world = create_world()
+    chain = world.request_blankets()
+    replies = tasks.map_index(2, turn => {
+      if turn == 0 {
+        world.north.fill(chain.north, 50)
+      } else {
+        world.region.deliver(chain.region, 100)
+      }
+    })
+
+    expect (replies[0].status(), replies[1].int_at("left_over")) is (201, 50) | (409, 0)
+    expect world.received() == [40, 10, 50]
+  })
+}
+
+test "a request that's partly met is passed up for only the rest" {
+  with_server(() => {
+    world = create_world()
+    north =
+      world.north.combine(Combining { need_ids: [world.gym.ask(world.blankets, 30)] }).int_at("id")
+    _ = world.north.deliver(north, 24)
+    region = world.region.combine(Combining { request_ids: [north] })
+    expect region.int_at("combined") == 12 and region.int_at("unmet") == 6
+  })
+}
