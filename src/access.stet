@@ -161,6 +161,8 @@ fn requests_over(place: Int) -> sql.Writable<Requests, sql.Everyone> {
   )
 }
 
+pub fn Site.requests_over(self) -> sql.Writable<Requests, sql.Everyone> { requests_over(@id) }
+
 pub fn Office.requests_over(self) -> sql.Writable<Requests, sql.Everyone> { requests_over(@id) }
 
 pub fn Viewer.requests(self) -> sql.Rows<Requests> {

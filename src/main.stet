@@ -13,6 +13,7 @@ import ./access { Role }
 import ./combining
 import ./database
 import ./distribution
+import ./ending
 import ./items
 import ./needs
 import ./places
@@ -27,6 +28,7 @@ fn add_routes(edit router: http.Router<Text>) {
   requests.add_routes(edit router)
   shipments.add_routes(edit router)
   distribution.add_routes(edit router)
+  ending.add_routes(edit router)
   router.health("/healthz", () => true)
 }
 

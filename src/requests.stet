@@ -7,7 +7,7 @@ import server/db { Page, Tx }
 import server/http
 import server/row
 import server/verbs { Verbs }
-import ./access { Requests, Viewer }
+import ./access { Office, Requests, Viewer }
 import ./needs { Need }
 import ./units { CartonSize, Paging, Total }
 
@@ -38,6 +38,16 @@ pub data Request is Row {
 }
 
 pub Request is Json { writes_null = true }
+
+// One of the office's own requests that it hasn't closed.
+pub fn find_unclosed(edit tx: Tx, office: Office, id: Int) -> Request {
+  request = error.found(tx.find<Request>(office.own_requests(), id))
+  if request.status == :closed {
+    fail error.conflict("That request is closed.", code: "closed")
+  }
+
+  request
+}
 
 // Returns the ids of `top_id` and of every request that it holds, however far down.
 pub fn ids_from(edit tx: Tx, rows: sql.Rows<Requests>, top_id: Int) -> List<Int> {

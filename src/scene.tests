@@ -146,3 +146,9 @@ pub fn Party.handovers(self, shipment_id: Int) -> List<(Text, Int)> {
   expect entries.sum() == list.int_at("units")
   List.filled_by(entries.size, at => (list.text_at("entries.{at}.to_name"), entries[at]))
 }
+
+pub fn Party.close(self, request_id: Int) -> Reply {
+  @client.post("/requests/{request_id}/close", "")
+}
+
+pub fn Party.withdraw(self, need_id: Int) -> Reply { @client.post("/needs/{need_id}/withdraw", "") }

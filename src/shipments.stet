@@ -50,7 +50,7 @@ pub type Amount = Total where it > 0
 data Goods is Json { quantity: Amount }
 
 fn deliver(office: Office, edit tx: Tx, id: Int, goods: Goods) -> Created<Shipment> {
-  request = error.found(tx.find<Request>(office.own_requests(), id))
+  request = requests.find_unclosed(edit tx, office, id)
 
   // What comes down from the office above was counted when it arrived there.
   if request.parent_id is not none {
@@ -64,7 +64,7 @@ fn deliver(office: Office, edit tx: Tx, id: Int, goods: Goods) -> Created<Shipme
 }
 
 fn fill_from_stock(office: Office, edit tx: Tx, id: Int, goods: Goods) -> Created<Shipment> {
-  request = error.found(tx.find<Request>(office.own_requests(), id))
+  request = requests.find_unclosed(edit tx, office, id)
   check_stock_is_needed(goods.quantity, request.unmet)
   Created(share_down(edit tx, office, request, :stock, goods.quantity))
 }

@@ -1,0 +1,46 @@
+// The ways that a shortfall ends without being filled.
+import error
+import server/db { Tx }
+import server/http
+import server/row
+import server/verbs { Verbs }
+import ./access { Office, Site }
+import ./needs { Need }
+import ./requests { Request }
+
+pub fn add_routes(edit router: http.Router<Text>) {
+  router.change("POST /requests/:id/close", close)
+  router.change("POST /needs/:id/withdraw", withdraw)
+}
+
+// The office expects no more deliveries, so what the request held may be combined again.
+fn close(office: Office, edit tx: Tx, id: Int) -> Request {
+  request = requests.find_unclosed(edit tx, office, id)
+
+  // Its needs would still be on order above, and could then be requested a second time.
+  if request.parent_id is not none {
+    fail error.conflict(
+      "The office above has to close its request first.",
+      code: "already_combined",
+    )
+  }
+
+  tx.execute("update {office.needs_under()} set request_id = null where request_id = {id}")
+  tx.execute("update {office.requests_under()} set parent_id = null where parent_id = {id}")
+  row.required(
+    tx.execute_one<Request>(
+      "update {office.own_requests()} set is_closed = true where id = {id} returning *"
+    )
+  )
+}
+
+// The site needs no more of it, and keeps what it has received.
+fn withdraw(site: Site, edit tx: Tx, id: Int) -> Need {
+  need = error.found(tx.find<Need>(site.needs(), id))
+  requests.reduce_unmet(edit tx, site.requests_over(), need.request_id, need.unmet)
+  row.required(
+    tx.execute_one<Need>(
+      "update {site.needs()} set is_withdrawn = true where id = {id} returning *"
+    )
+  )
+}
