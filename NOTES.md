@@ -22,3 +22,24 @@
    nothing is left over while someone in the request is short.
 6. A delivery that's sent again, as after a lost reply, counts once.
 7. A place sees only its own records and those of the places under it, and acts only for itself.
+
+## Other rules
+- A need's unmet fraction is what it still lacks over what it first asked for. It's worked out for
+  each need and not for each site, so a site with several gets a share for each.
+- A site's second need for an item that it's still short of gets 409 `already_asked`, unless it's
+  marked `is_additional`. A need can't be edited, only withdrawn.
+- An office combines only what's still unmet, from the places that ask it directly. A place's office
+  never changes.
+- A lower request counts for what it asked, less what its sites have received or withdrawn since.
+  `asked` and `from_stock` record the moment of combining, and later stock fills are shipments.
+- While a request is held by a higher one, it can't be closed or take a delivery (409
+  `already_combined`), since those goods are counted above. Its office can still fill it from stock.
+- Stock is shared by the same rule as a delivery, and can't be more than the sites still need (409
+  `more_than_needed`). The service keeps no inventory.
+- A delivery may be more than was asked for, even to a filled request. What's left over stays with
+  the office that recorded it. A closed request takes no goods (409 `closed`).
+- Units count as received once they're on a list, and a shipment can't be undone.
+- A distribution list has an entry for each need or request that was short, even if it gets nothing.
+  An office whose sites lacked nothing gets no list, unless it recorded the shipment.
+- A need is for at most 10^9 units, a carton 10^6 and a shipment 10^14. A request has at most 2,000
+  lines of its own, and 20,000 with those under it (409 `too_many_lines`).

@@ -2,3 +2,89 @@
 
 An HTTP service on Postgres that follows relief requests up through the offices that combine them,
 and shares a short delivery back down to the sites that first asked.
+
+A **site** records a **need**. An **office** combines its sites' needs and its lower offices'
+requests into one **request**, less what it fills from stock and rounded up to full cartons. A
+delivery or a stock fill is a **shipment**, and every office on its way gets a **distribution
+list**. Each unit goes to the most urgent need that's still short, then to the one with the largest
+unmet fraction, and then to the oldest. The shortfall stays in the same request for the next delivery.
+
+## Running it
+Postgres 14 or later has to be installed. This builds the server and runs it on a development
+database, at http://127.0.0.1:8080:
+
+    export ADMIN_TOKEN=$(openssl rand -hex 16)
+    stet run
+
+`stet release` builds it for production, where `DATABASE_URL` names the database, and `HOST`, `PORT`
+and `HOSTS` say where it listens and which names it answers to. Several copies can share a database.
+
+With an empty database, in a shell that has the same `ADMIN_TOKEN`:
+
+```sh
+get() { curl -s "127.0.0.1:8080$2" -H "Authorization: Bearer $1"; echo; }
+post() {
+  curl -s "127.0.0.1:8080$2" -H "Authorization: Bearer $1" --json "$3" \
+    -H "Idempotency-Key: $(openssl rand -hex 16)"; echo
+}
+token() { post "$ADMIN_TOKEN" "/places/$1/token" "" | cut -d'"' -f4; }
+
+post "$ADMIN_TOKEN" /items '{"name": "blanket", "carton_size": 12}'
+post "$ADMIN_TOKEN" /places '{"name": "Region", "kind": "office"}'
+post "$ADMIN_TOKEN" /places '{"name": "North", "kind": "office", "office_id": 1}'
+post "$ADMIN_TOKEN" /places '{"name": "School", "kind": "site", "office_id": 2}'
+post "$ADMIN_TOKEN" /places '{"name": "Gym", "kind": "site", "office_id": 2}'
+region=$(token 1) north=$(token 2) school=$(token 3) gym=$(token 4)
+
+post "$school" /needs '{"item_id": 1, "quantity": 40, "urgency": "urgent"}'
+post "$gym" /needs '{"item_id": 1, "quantity": 10, "urgency": "urgent"}'
+post "$north" /requests '{"item_id": 1, "need_ids": [1, 2], "from_stock": 5}'    # asks for 48
+post "$region" /requests '{"item_id": 1, "request_ids": [1], "carton_size": 50}' # asks for 50
+post "$region" /requests/2/deliveries '{"quantity": 30}'
+get "$north" '/distribution-lists?shipment_id=2'  # North's is list 3
+get "$north" /distribution-lists/3                # 24 to the school, and 6 to the gym
+```
+
+## Routes
+| Route | Who | What it does |
+|-|-|-|
+| `POST /items` | admin | Adds an item: `name`, `carton_size` |
+| `POST /places` | admin | Adds a `site` or an `office`: `name`, `kind`, and the `office_id` that it asks |
+| `POST /places/:id/token` | admin | Gives the place a new token, which ends its last |
+| `POST /needs` | site | `item_id`, `quantity`, `urgency` (`routine`, `urgent` or `critical`), and `is_additional` if it's on top of an unmet one |
+| `POST /needs/:id/withdraw` | site | Gives up what's still unmet |
+| `POST /requests` | office | Combines `need_ids` and `request_ids` of one `item_id`. `from_stock` and `carton_size` are optional |
+| `POST /requests/:id/deliveries` | office | Shares out a `quantity` that has arrived |
+| `POST /requests/:id/stock-fills` | office | Shares out a `quantity` of its own stock |
+| `POST /requests/:id/close` | office | Expects no more, and frees what the request held to be combined again |
+| `GET /items`, `/places` | all | |
+| `GET /needs`, `/needs/:id` | all | Filters: `item_id`, `site_id`, `waiting_at` |
+| `GET /requests`, `/requests/:id` | all | Filters: `item_id`, `office_id`, `status`, `waiting_at`. By id, it has its `lines` |
+| `GET /requests/:id/needs` | all | The original needs that it holds, however far down |
+| `GET /shipments` | all | Filter: `request_id` |
+| `GET /distribution-lists`, `/distribution-lists/:id` | all | Filters: `shipment_id`, `office_id`. By id, it has its `entries` |
+
+A place sees its own records and those of the places under it, and the admin sees all.
+`waiting_at=OFFICE_ID` lists what that office could combine now. A list has up to 200 `items`, and
+its `next` goes in `after`. A delivery or a stock fill needs an `Idempotency-Key` header, and a retry
+has to send the same one, within a day. `GET /healthz` needs no token.
+
+In a request, `combined` is what the office was asked for, and `asked` is what it ordered.
+`rounding` is the part of that order which no site needed, and `unmet` is what the sites need now.
+
+## What's proved, and what isn't
+**Proved,** of the two calculations:
+- Dividing a shipment (src/sharing.stet): the shares and what's left over add up exactly to it, no
+  share is more than its need still lacks, and nothing is left over while a need is short. No unit
+  goes to one need while another comes before it by the rule above.
+- Rounding (src/cartons.stet): an order is the fewest full cartons that cover what was combined less
+  the stock, or nothing if the stock met every need. It's never less than the sites still need.
+
+**Checked by the database at every commit:** a shipment adds up to what sites are handed plus what's
+left over. Each office passes on exactly what it gets. No need receives more than it asked for. A
+need or a request is directly in only one request that isn't closed.
+
+**Only tested:** finding a request's needs and giving them to those calculations, which is also what
+keeps rounding out of the shares; which entry goes on which office's list; who may see and do what;
+and retries, crashes and races. The tests compare the server with a plain model. Scripts race two
+real copies, and run the largest request, whose delivery takes about two seconds on an idle server.
