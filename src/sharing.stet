@@ -134,11 +134,6 @@ spec fn is_above(need: Need, unmet: Int, level: Int) -> Bool {
   unmet * levels_per_urgency > (level - need.urgency.rank * levels_per_urgency) * need.quantity
 }
 
-proof fn cut_is_exact(need: Need, unmet: Int, level: Level) {
-  require 1 <= unmet <= need.unmet
-  claim is_above(need, unmet, level) == (unmet > need.unmet - need.units_above(level))
-}
-
 // A column that's above one level is no lower than a column that isn't above the next.
 proof fn levels_keep_order(a: Need, a_unmet: Int, b: Need, b_unmet: Int, level: Int) {
   require 1 <= a_unmet <= a.quantity, 1 <= b_unmet <= b.quantity
@@ -147,9 +142,11 @@ proof fn levels_keep_order(a: Need, a_unmet: Int, b: Need, b_unmet: Int, level: 
 
   if a.urgency == b.urgency {
     height = level - a.urgency.rank * levels_per_urgency
+
+    // Over a common denominator, b leads a by less than one, so it doesn't lead at all.
     prove a_unmet * levels_per_urgency * b.quantity > (height - 1) * a.quantity * b.quantity
     prove b_unmet * levels_per_urgency * a.quantity <= height * a.quantity * b.quantity
-    prove a.quantity * b.quantity < levels_per_urgency
+    prove a.quantity * b.quantity < levels_per_urgency  // This is why the levels are so fine.
   }
 }
 
@@ -160,8 +157,6 @@ proof fn ties_stand_level(a: Need, a_unmet: Int, b: Need, b_unmet: Int, level: I
   height = level - a.urgency.rank * levels_per_urgency
   prove is_above(a, a_unmet, level)
     == (a_unmet * levels_per_urgency * b.quantity > height * a.quantity * b.quantity)
-  prove is_above(b, b_unmet, level)
-    == (b_unmet * levels_per_urgency * a.quantity > height * a.quantity * b.quantity)
 }
 
 proof fn cutting_is_fair(
@@ -179,10 +174,6 @@ proof fn cutting_is_fair(
   claim comes_first(a, a.unmet - a_share + 1, b, b.unmet - b_share, is_a_earlier)
 
   (a_unmet, b_unmet) = (a.unmet - a_share + 1, b.unmet - b_share)
-  cut_is_exact(a, a_unmet, level)
-  cut_is_exact(a, a_unmet, level - 1)
-  cut_is_exact(b, b_unmet, level)
-  cut_is_exact(b, b_unmet, level - 1)
   levels_keep_order(a, a_unmet, b, b_unmet, level)
   if a.urgency == b.urgency and a_unmet * b.quantity == b_unmet * a.quantity {
     ties_stand_level(a, a_unmet, b, b_unmet, level)
