@@ -1,6 +1,6 @@
 import keys
 import server/scenarios
-import ./scene { Combining, column, create_world, with_server }
+import ./scene { Combining, column, create_ladder, create_world, with_server }
 
 with scenarios
 with Keys, keys.KeyChecks = scene.test_keys()
@@ -50,5 +50,22 @@ test "a list is seen by its office and those over it" {
     expect world.south.get("/distribution-lists/{north}").status() == 404
     expect world.gym.get("/distribution-lists/{north}").status() == 404
     expect column(world.north.get("/shipments"), "id") == []
+  })
+}
+
+test "a delivery goes down five offices, each with its own site and a lower office" {
+  with_server(() => {
+    rungs = create_ladder()
+    top = rungs[4].office
+    shipment = top.deliver(rungs[4].request_id, 75).int_at("id")
+    expect rungs.map(rung => rung.office.handovers(shipment)) == [
+      [("site 1", 5)],
+      [("office 1", 5), ("site 2", 10)],
+      [("office 2", 15), ("site 3", 15)],
+      [("office 3", 30), ("site 4", 20)],
+      [("office 4", 50), ("site 5", 25)],
+    ]
+    expect column(top.get("/needs"), "received") == [5, 10, 15, 20, 25]
+    expect column(top.get("/requests"), "unmet") == [5, 15, 30, 50, 75]
   })
 }

@@ -1,7 +1,7 @@
 import keys
 import tasks
 import server/scenarios
-import ./scene { Combining, column, create_world, with_server }
+import ./scene { Combining, column, create_ladder, create_world, with_server }
 
 with scenarios
 with Keys, keys.KeyChecks = scene.test_keys()
@@ -77,5 +77,22 @@ test "a need that's withdrawn gets no more" {
     mistake = world.gym.ask(world.blankets, 5000)
     _ = world.gym.withdraw(mistake)
     expect world.north.combine(Combining { need_ids: [mistake] }).contains("nothing_unmet")
+  })
+}
+
+test "what's withdrawn or filled lower down comes off every request above" {
+  with_server(() => {
+    rungs = create_ladder()
+    top = rungs[4].office
+    _ = rungs[0].site.withdraw(rungs[0].need_id)
+    expect column(top.get("/requests"), "unmet") == [0, 20, 50, 90, 140]
+    _ = rungs[2].office.fill(rungs[2].request_id, 25)
+    expect column(top.get("/requests"), "unmet") == [0, 10, 25, 65, 115]
+
+    shipment = top.deliver(rungs[4].request_id, 180)
+    expect shipment.int_at("left_over") == 65
+    expect column(top.get("/needs"), "received") == [0, 20, 30, 40, 50]
+    expect rungs[1].office.handovers(shipment.int_at("id")) == [("site 2", 10)]
+    expect column(rungs[0].office.get("/distribution-lists"), "id") == []
   })
 }

@@ -1,6 +1,6 @@
 import keys
 import server/scenarios
-import ./scene { Combining, column, create_world, with_server }
+import ./scene { Combining, column, create_ladder, create_world, with_server }
 
 with scenarios
 with Keys, keys.KeyChecks = scene.test_keys()
@@ -48,5 +48,20 @@ test "a request is seen by its office and those over it" {
       expect outsider.get("/requests/{chain.north}").status() == 404
       expect outsider.get("/requests/{chain.north}/needs").status() == 404
     }
+  })
+}
+
+test "a request leads back to the sites at every level under it" {
+  with_server(() => {
+    rungs = create_ladder()
+    for at, rung in rungs {
+      traced = rung.office.get("/requests/{rung.request_id}/needs")
+      expect column(traced, "id") == rungs[..at + 1].map(below => below.need_id)
+    }
+
+    all = rungs[4].office.get("/requests")
+    expect column(all, "asked") == [12, 36, 72, 120, 180]
+    expect column(all, "unmet") == [10, 30, 60, 100, 150]
+    expect column(all, "lines_in_all") == [1, 3, 5, 7, 9]
   })
 }

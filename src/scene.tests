@@ -152,3 +152,23 @@ pub fn Party.close(self, request_id: Int) -> Reply {
 }
 
 pub fn Party.withdraw(self, need_id: Int) -> Reply { @client.post("/needs/{need_id}/withdraw", "") }
+
+// An office, its one site, that site's need and the office's request.
+pub data Rung { office: Party, site: Party, need_id: Int, request_id: Int }
+
+// Five offices, each over the one before. The site of office n needs 10 * n blankets, and each
+// office combines that need with the request from below.
+pub fn create_ladder() -> List<Rung> {
+  blankets = create_item("blanket", 12).int_at("id")
+  var offices = List<Party>(), rungs = List<Rung>()
+  for n in reverse 1..=5 { offices.push(create_office("office {n}", offices.last())) }
+  for at, office in offices.reversed() {
+    site = create_site("site {at + 1}", office)
+    need_id = site.ask(blankets, 10 * (at + 1))
+    request_ids = rungs.last_items(1).map(below => below.request_id)
+    request_id = office.combine(Combining { need_ids: [need_id], request_ids }).int_at("id")
+    rungs.push(Rung { office, site, need_id, request_id })
+  }
+
+  rungs
+}
