@@ -130,8 +130,8 @@ pub fn Party.deliver(self, request_id: Int, quantity: Int, key: Str? = none) -> 
   @send_goods("/requests/{request_id}/deliveries", quantity, key)
 }
 
-pub fn Party.fill(self, request_id: Int, quantity: Int) -> Reply {
-  @send_goods("/requests/{request_id}/stock-fills", quantity, none)
+pub fn Party.fill(self, request_id: Int, quantity: Int, key: Str? = none) -> Reply {
+  @send_goods("/requests/{request_id}/stock-fills", quantity, key)
 }
 
 // What each need has received, from the oldest to the newest.

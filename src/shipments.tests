@@ -1,6 +1,6 @@
 import keys
 import tasks
-import server/scenarios
+import server/scenarios { wait }
 import ./scene { Combining, column, create_world, refusal, with_server }
 
 with scenarios
@@ -82,6 +82,59 @@ test "whatever fails, a delivery that's sent again counts once" {
     _ = simulate(() => world.region.deliver(chain.region, 30, key: "truck 1"))
     expect world.region.deliver(chain.region, 30, key: "truck 1").int_at("distributed") == 30
     expect world.received() == [12, 3, 15]
+  })
+}
+
+test "whatever fails, a stock fill that's sent again counts once" {
+  set_time_limit(5m)
+  with_server(() => {
+    world = create_world()
+    chain = world.request_blankets()
+    _ = simulate(() => world.north.fill(chain.north, 10, key: "shelf 1"))
+    expect world.north.fill(chain.north, 10, key: "shelf 1").int_at("distributed") == 10
+    expect world.received() == [8, 2, 0]
+    expect column(world.region.get("/requests"), "unmet") == [40, 50, 90]
+  })
+}
+
+test "a shipment and its repeats count once, even when they arrive together" {
+  is_stock = each(false, true)
+  with_server(() => {
+    world = create_world()
+    chain = world.request_blankets()
+    replies = tasks.map_index(3, _ => {
+      if is_stock { return world.region.fill(chain.region, 30, key: "one") }
+      world.region.deliver(chain.region, 30, key: "one")
+    })
+
+    expect replies.map(reply => reply.int_at("id")) == [1, 1, 1]
+    expect world.received() == [12, 3, 15]
+  })
+}
+
+test "a stock fill needs a key, which stands for one shipment of one office for a day" {
+  with_server(() => {
+    world = create_world()
+    chain = world.request_blankets()
+    keyless = world.north.client.post("/requests/{chain.north}/stock-fills", `{"quantity":5}`)
+    expect keyless.status() == 400
+
+    first = world.north.fill(chain.north, 10, key: "monday")
+    expect world.north.fill(chain.north, 15, key: "monday").contains("key_reused")
+    expect world.south.fill(chain.south, 10, key: "monday").status() == 201
+    wait(23h)
+    expect world.north.fill(chain.north, 10, key: "monday").body == first.body
+    expect world.received() == [8, 2, 10]
+  })
+}
+
+test "stock that's used while combining counts once if that's sent again" {
+  with_server(() => {
+    world = create_world()
+    combining = Combining { need_ids: [world.gym.ask(world.blankets, 10)], from_stock: 3 }
+    expect world.north.combine(combining).status() == 201
+    expect world.north.combine(combining).contains("already_combined")
+    expect world.received() == [3]
   })
 }
 
