@@ -1,7 +1,7 @@
 import keys
 import tasks
 import server/scenarios
-import ./scene { column, create_item, create_world, with_server }
+import ./scene { Combining, column, create_item, create_world, with_server }
 
 with scenarios
 with Keys, keys.KeyChecks = scene.test_keys()
@@ -44,5 +44,32 @@ test "a need is seen by its site and the offices over it" {
     expect world.gym.get("/needs/{gym}").status() == 200
     expect world.school.get("/needs/{gym}").status() == 404
     expect world.south.get("/needs/{gym}").status() == 404
+  })
+}
+
+test "a site may ask again once its need is met or withdrawn, and not before" {
+  with_server(() => {
+    world = create_world()
+    first = world.gym.client.post("/needs", twenty_blankets).int_at("id")
+    north = world.north.combine(Combining { need_ids: [first] }).int_at("id")
+    _ = world.north.deliver(north, 19)
+    expect world.gym.client.post("/needs", twenty_blankets).contains("already_asked")
+
+    _ = world.north.deliver(north, 1)
+    second = world.gym.client.post("/needs", twenty_blankets)
+    expect second.status() == 201
+    expect world.gym.client.post("/needs", twenty_blankets).contains("already_asked")
+
+    _ = world.gym.withdraw(second.int_at("id"))
+    expect world.gym.client.post("/needs", twenty_blankets).status() == 201
+  })
+}
+
+test "another item's need, or another site's, doesn't stop a site from asking" {
+  with_server(() => {
+    world = create_world()
+    _ = world.gym.ask(create_item("tent", 1).int_at("id"), 1)
+    _ = world.school.ask(world.blankets, 1)
+    expect world.gym.client.post("/needs", twenty_blankets).status() == 201
   })
 }

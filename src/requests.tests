@@ -36,6 +36,41 @@ test "an office can list what's waiting for it" {
   })
 }
 
+test "a need that's met or withdrawn isn't waiting, but a closed request's shortfall is" {
+  with_server(() => {
+    world = create_world()
+    (met, short) = (world.school.ask(world.blankets, 5, "urgent"), world.gym.ask(world.blankets, 5))
+    _ = world.gym.withdraw(world.gym.ask(world.blankets, 5))
+    north = world.north.combine(Combining { need_ids: [met, short] }).int_at("id")
+    _ = world.north.deliver(north, 7)
+    path = "/needs?waiting_at={world.north.id}"
+    expect column(world.north.get(path), "id") == []
+
+    _ = world.north.close(north)
+    expect column(world.north.get(path), "id") == [short]
+  })
+}
+
+test "a request that's filled or closed isn't waiting, but one that's let go is" {
+  with_server(() => {
+    world = create_world()
+    [filled, closed, short] = List.filled_by(3, _ => {
+      world.north.combine(Combining { need_ids: [world.gym.ask(world.blankets, 5)] }).int_at("id")
+    }) else panic("there are three")
+
+    _ = world.north.deliver(filled, 5)
+    _ = world.north.close(closed)
+    _ = world.north.deliver(short, 4)
+    path = "/requests?waiting_at={world.region.id}"
+    expect column(world.region.get(path), "id") == [short]
+
+    region = world.region.combine(Combining { request_ids: [short] }).int_at("id")
+    expect column(world.region.get(path), "id") == []
+    _ = world.region.close(region)
+    expect column(world.region.get(path), "id") == [short]
+  })
+}
+
 test "a request is seen by its office and those over it" {
   with_server(() => {
     world = create_world()
