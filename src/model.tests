@@ -1,21 +1,47 @@
 // Runs generated steps on both the server and a plain model, which calls none of the server's code.
+import json { Json }
 import keys
-import server/scenarios { kill, start }
-import ./scene { Combining, Party, World, column, create_world, with_server }
+import server/scenarios { Reply, kill, start }
+import ./scene { Combining, Party, column, create_item, create_office, create_site, with_server }
 
 with scenarios
 with Keys, keys.KeyChecks = scene.test_keys()
 
-type Shelter = school | gym | hall
-type Desk = north | south | region
+// A nation is over a region, which is over two districts. Every office has a site of its own.
+table Desk | over: Desk? {
+  nation   | none
+  region   | :nation
+  north    | :region
+  south    | :region
+}
+
+table Shelter | desk: Desk {
+  school      | :north
+  gym         | :north
+  hall        | :south
+  clinic      | :region
+  camp        | :nation
+}
+
+table Good | carton_size: Int {
+  blanket  | 12
+  tent     | 5
+}
+
 type Hurry = routine | urgent | critical
 type Count = Int where 1 <= it <= 30
+type Load = Int where 1 <= it <= 120
+
+data Asking { shelter: Shelter, good: Good, quantity: Count, hurry: Hurry, is_additional: Bool }
+
+// The office combines all of one good that's waiting for it.
+data Rolling { desk: Desk, good: Good, carton_size: Count? = none, from_stock: Count? = none }
 
 // A Count that picks a need or a request goes round those that there are.
 type Step =
-  | ask(Shelter, Count, Hurry)
-  | combine(Desk, Count)
-  | deliver(Count, Count)
+  | ask(Asking)
+  | combine(Rolling)
+  | deliver(Count, Load)
   | fill(Count, Count)
   | close(Count)
   | withdraw(Count)
@@ -24,51 +50,84 @@ type Step =
 type Steps = List<Step> where it.size <= 16
 
 // An id is a position plus one.
-data Want {
-  shelter: Shelter,
-  quantity: Int,
-  hurry: Hurry,
-  received: Int = 0,
-  lacks: Int,
-  holder: Int? = none,
-}
+data Want { asking: Asking, received: Int = 0, lacks: Int, holder: Int? = none }
 
 data Bundle {
   desk: Desk,
-  asked: Int,
-  lacked_at_first: Int,
+  good: Good,
+  asked: Int = 0,
+  lacked_at_first: Int = 0,
   parent: Int? = none,
-  is_closed: Bool = false,
+  lacked_when_closed: Int? = none,
 }
 
-data Model { wants: List<Want> = [], bundles: List<Bundle> = [] }
-
-fn desk_of(shelter: Shelter) -> Desk {
-  if shelter == :hall { :south } else { :north }
+data Model {
+  offices: List<Party> = [],
+  sites: List<Party> = [],
+  wants: List<Want> = [],
+  bundles: List<Bundle> = [],
+  shipments: Int = 0,
 }
 
-fn World.at(self, shelter: Shelter) -> Party { [@school, @gym, @hall][Int(shelter)] }
+fn Good.id(self) -> Int { Int(self) + 1 }
 
-fn World.office(self, desk: Desk) -> Party { [@north, @south, @region][Int(desk)] }
+fn Model.new() -> Model {
+  var model = Model {}
+  for good in Good.all { _ = create_item(good.name, good.carton_size) }
+  for desk in Desk.all {
+    model.offices.push(create_office(desk.name, desk.over.map(over => model.office(over))))
+  }
 
-fn Model.is_in(self, want: Want, id: Int) -> Bool {
-  holder = want.holder else return false
-  holder == id or @bundles[holder - 1].parent == id
+  for shelter in Shelter.all {
+    model.sites.push(create_site(shelter.name, model.office(shelter.desk)))
+  }
+
+  model
 }
 
-fn Model.lacks(self, id: Int) -> Int {
-  @wants.filter(want => @is_in(want, id)).sum(want => want.lacks)
+fn Model.office(self, desk: Desk) -> Party { @offices[Int(desk)] }
+
+fn Model.site(self, shelter: Shelter) -> Party { @sites[Int(shelter)] }
+
+// ## The rules
+
+fn ids_where<T>(records: [T], test: fn(Int) -> Bool) -> List<Int> {
+  List.filled_by(records.size, at => at + 1).filter(id => test(id))
+}
+
+// Whether `holder` is the request `id`, or is somewhere under it.
+fn Model.leads_to(self, holder: Int?, id: Int) -> Bool {
+  first = holder else return false
+  first == id or @leads_to(@bundles[first - 1].parent, id)
+}
+
+fn Model.wants_in(self, id: Int) -> List<Int> {
+  ids_where(@wants, want_id => @leads_to(@wants[want_id - 1].holder, id))
+}
+
+fn Model.lacks(self, id: Int) -> Int { @wants_in(id).sum(want_id => @wants[want_id - 1].lacks) }
+
+fn Model.waiting_wants(self, desk: Desk, good: Good) -> List<Int> {
+  ids_where(@wants, id => {
+    Want { asking, holder, lacks, .. } = @wants[id - 1]
+    asking.shelter.desk == desk and asking.good == good and holder is none and lacks > 0
+  })
+}
+
+fn Model.waiting_bundles(self, desk: Desk, good: Good) -> List<Int> {
+  ids_where(@bundles, id => {
+    part = @bundles[id - 1]
+    part.desk.over == desk and part.good == good and part.parent is none and @lacks(id) > 0
+  })
 }
 
 // Hands out one unit at a time, and returns how many are left.
 fn Model.hand_out(edit self, id: Int, quantity: Int) -> Int {
   for given in 0..quantity {
-    waiting = List
-      .filled_by(@wants.size, at => at)
-      .filter(at => @is_in(@wants[at], id) and @wants[at].lacks > 0)
+    waiting = @wants_in(id).map(want_id => want_id - 1).filter(at => @wants[at].lacks > 0)
     next = waiting.min_by(at => {
       want = @wants[at]
-      (-Int(want.hurry), F64(want.received) / F64(want.quantity), at)
+      (-Int(want.asking.hurry), F64(want.received) / F64(want.asking.quantity), at)
     }) else return quantity - given
 
     @wants[next].received += 1
@@ -78,61 +137,130 @@ fn Model.hand_out(edit self, id: Int, quantity: Int) -> Int {
   0
 }
 
-// The office combines all that's waiting for it.
-fn Model.combine(edit self, world: World, desk: Desk, carton_size: Int) {
-  id = @bundles.size + 1
-  var need_ids = List<Int>(), request_ids = List<Int>(), total = 0
-  for at in 0..@wants.size {
-    want = @wants[at]
-    if desk_of(want.shelter) != desk or want.holder is not none or want.lacks == 0 { continue }
-    need_ids.push(at + 1)
-    total += want.lacks
-    @wants[at].holder = id
+data Entry is Json { to_id: Int, need_id: Int?, request_id: Int?, units: Int, still_unmet: Int }
+
+// An office's list for a shipment to the request `id`, going by what changed since `before`.
+fn Model.entries(self, before: Model, id: Int, desk: Desk) -> List<Entry> {
+  var entries = List<Entry>()
+  for need_id in @wants_in(id) {
+    (want, lacked) = (@wants[need_id - 1], before.wants[need_id - 1].lacks)
+    if want.asking.shelter.desk != desk or lacked == 0 { continue }
+    (to_id, units) = (@site(want.asking.shelter).id, lacked - want.lacks)
+    entries.push(Entry { to_id, need_id, request_id: none, units, still_unmet: want.lacks })
   }
 
-  for at in 0..@bundles.size {
-    part = @bundles[at]
-    if desk != :region or part.desk == :region or part.parent is not none or @lacks(at + 1) == 0 {
-      continue
-    }
-
-    request_ids.push(at + 1)
-    total += part.asked - (part.lacked_at_first - @lacks(at + 1))
-    @bundles[at].parent = id
+  for at, part in @bundles {
+    (lacks, lacked) = (@lacks(at + 1), before.lacks(at + 1))
+    if part.desk.over != desk or not @leads_to(part.parent, id) or lacked == 0 { continue }
+    (to_id, units) = (@office(part.desk).id, lacked - lacks)
+    entries.push(Entry { to_id, need_id: none, request_id: at + 1, units, still_unmet: lacks })
   }
 
-  reply = world.office(desk).combine(Combining { need_ids, request_ids, carton_size })
-  if total == 0 {
-    expect reply.status() == 400
+  entries.sorted_by(entry => entry.to_id)
+}
+
+// ## The steps
+
+fn Model.ask(edit self, asking: Asking) {
+  body = json.object()
+    .put("item_id", asking.good.id())
+    .put("quantity", asking.quantity)
+    .put("urgency", asking.hurry.name)
+    .put("is_additional", asking.is_additional)
+  reply = @site(asking.shelter).client.post("/needs", body.finish())
+  is_short = @wants.any(want => {
+    want.asking.shelter == asking.shelter and want.asking.good == asking.good and want.lacks > 0
+  })
+
+  if is_short and not asking.is_additional {
+    expect reply.contains("already_asked")
     return
   }
 
-  while total % carton_size != 0 { total += 1 }
-  @bundles.push(Bundle { desk, asked: total, lacked_at_first: 0 })
-  @bundles[id - 1].lacked_at_first = @lacks(id)
-  expect reply.int_at("id") == id and reply.int_at("asked") == total
+  @wants.push(Want { asking, lacks: asking.quantity })
+  expect reply.int_at("id") == @wants.size
 }
 
-fn Model.ship(edit self, world: World, id: Int, quantity: Int, is_stock: Bool) {
-  bundle = @bundles[id - 1]
-  office = world.office(bundle.desk)
-  reply = if is_stock { office.fill(id, quantity) } else { office.deliver(id, quantity) }
-  is_refused = if is_stock { quantity > @lacks(id) } else { bundle.parent is not none }
-  if is_refused or bundle.is_closed {
+fn Model.combine(edit self, rolling: Rolling) {
+  Rolling { desk, good, .. } = rolling
+  (need_ids, request_ids) = (@waiting_wants(desk, good), @waiting_bundles(desk, good))
+  waiting = "waiting_at={@office(desk).id}&item_id={good.id()}"
+  expect column(@office(desk).get("/needs?{waiting}"), "id") == need_ids
+  expect column(@office(desk).get("/requests?{waiting}"), "id") == request_ids
+
+  from_stock = rolling.from_stock else 0
+  reply = @office(desk).combine(Combining {
+    item_id: good.id(),
+    need_ids,
+    request_ids,
+    from_stock,
+    carton_size: rolling.carton_size.map(size => Int(size)),
+  })
+
+  sites_lack = need_ids.sum(id => @wants[id - 1].lacks)
+  lacked = sites_lack + request_ids.sum(id => @lacks(id))
+  if lacked == 0 or from_stock > lacked {
+    expect reply.status() == if lacked == 0 { 400 } else { 409 }
+    return
+  }
+
+  combined = sites_lack
+    + request_ids.sum(id => @bundles[id - 1].asked - @bundles[id - 1].lacked_at_first + @lacks(id))
+  var asked = if from_stock == lacked { 0 } else { combined - from_stock }
+  while asked % (rolling.carton_size else good.carton_size) != 0 { asked += 1 }
+  @bundles.push(Bundle { desk, good, asked, lacked_at_first: lacked - from_stock })
+  for id in need_ids { @wants[id - 1].holder = @bundles.size }
+  for id in request_ids { @bundles[id - 1].parent = @bundles.size }
+  expect reply.int_at("id") == @bundles.size and reply.int_at("combined") == combined
+  if from_stock > 0 { _ = @share(@bundles.size, from_stock) }
+}
+
+// Hands out the newest shipment, compares every office's list, and returns what's left over.
+fn Model.share(edit self, id: Int, quantity: Int) -> Int {
+  before = copy self
+  left = @hand_out(id, quantity)
+  @shipments += 1
+  nation = @office(:nation)
+  headings = nation.get("/distribution-lists?shipment_id={@shipments}")
+  for desk in Desk.all {
+    entries = @entries(before, id, desk)
+    at = column(headings, "office_id").find(@office(desk).id)
+    expect (at is none) == (entries.is_empty() and desk != @bundles[id - 1].desk)
+    list = @office(desk).get("/distribution-lists/{column(headings, "id")[at else continue]}")
+    expect json.decode<List<Entry>>(list.json_at("entries")) == entries
+    expect list.int_at("units") == entries.sum(entry => entry.units)
+    expect list.int_at("item_id") == @bundles[id - 1].good.id()
+  }
+
+  left
+}
+
+fn Model.send(self, id: Int, quantity: Int, is_stock: Bool, key: Str) -> Reply {
+  office = @office(@bundles[id - 1].desk)
+  if is_stock { office.fill(id, quantity, key) } else { office.deliver(id, quantity, key) }
+}
+
+// Every shipment that's accepted is sent twice.
+fn Model.ship(edit self, id: Int, quantity: Int, is_stock: Bool) {
+  key = "shipment {@shipments + 1}"
+  reply = @send(id, quantity, is_stock, key)
+  is_refused = if is_stock { quantity > @lacks(id) } else { @bundles[id - 1].parent is not none }
+  if is_refused or @bundles[id - 1].lacked_when_closed is not none {
     expect reply.status() == 409
     return
   }
 
-  left = @hand_out(id, quantity)
-  expect reply.int_at("left_over") == left
-  expect office.handovers(reply.int_at("id")).sum(entry => entry.1) == quantity - left
+  expect @send(id, quantity, is_stock, key).body == reply.body
+  left = @share(id, quantity)
+  expect reply.int_at("left_over") == left and reply.int_at("distributed") == quantity - left
+  expect reply.text_at("source") == if is_stock { "stock" } else { "delivery" }
 }
 
-fn Model.close(edit self, world: World, id: Int) {
-  may_close = not @bundles[id - 1].is_closed and @bundles[id - 1].parent is none
-  expect world.office(@bundles[id - 1].desk).close(id).status() == if may_close { 200 } else { 409 }
+fn Model.close(edit self, id: Int) {
+  may_close = @bundles[id - 1].lacked_when_closed is none and @bundles[id - 1].parent is none
+  expect @office(@bundles[id - 1].desk).close(id).status() == if may_close { 200 } else { 409 }
   if not may_close { return }
-  @bundles[id - 1].is_closed = true
+  @bundles[id - 1].lacked_when_closed = @lacks(id)
   for edit want in @wants {
     if want.holder == id { want.holder = none }
   }
@@ -142,21 +270,16 @@ fn Model.close(edit self, world: World, id: Int) {
   }
 }
 
-fn Model.run(edit self, world: World, step: Step) {
+fn Model.run(edit self, step: Step) {
   match step {
-    :ask(shelter, quantity, hurry) => {
-      _ = world.at(shelter).ask(world.blankets, quantity, hurry.name)
-      @wants.push(Want { shelter, quantity, hurry, lacks: quantity })
-    }
-    :combine(desk, carton_size) => @combine(world, desk, carton_size)
-    :deliver(pick, quantity) =>
-      @ship(world, @bundles.size - (pick - 1) % @bundles.size, quantity, false)
-    :fill(pick, quantity) =>
-      @ship(world, @bundles.size - (pick - 1) % @bundles.size, quantity, true)
-    :close(pick) => @close(world, @bundles.size - (pick - 1) % @bundles.size)
+    :ask(asking) => @ask(asking)
+    :combine(rolling) => @combine(rolling)
+    :deliver(pick, quantity) => @ship(@bundles.size - (pick - 1) % @bundles.size, quantity, false)
+    :fill(pick, quantity) => @ship(@bundles.size - (pick - 1) % @bundles.size, quantity, true)
+    :close(pick) => @close(@bundles.size - (pick - 1) % @bundles.size)
     :withdraw(pick) => {
       at = pick % @wants.size
-      expect world.at(@wants[at].shelter).withdraw(at + 1).status() == 200
+      expect @site(@wants[at].asking.shelter).withdraw(at + 1).status() == 200
       @wants[at].lacks = 0
     }
     :crash => {
@@ -165,27 +288,68 @@ fn Model.run(edit self, world: World, step: Step) {
     }
   }
 
-  expect world.received() == @wants.map(want => want.received)
-  for at, unmet in column(world.region.get("/requests"), "unmet") {
-    expect @bundles[at].is_closed or unmet == @lacks(at + 1)
-  }
+  @compare_records()
 }
 
-// Every run begins with requests at both levels, and ends with a delivery to the newest.
+data NeedView is Json { received: Int, unmet: Int, request_id: Int? }
+data RequestView is Json { status: Text, parent_id: Int?, asked: Int, rounding: Int, unmet: Int }
+
+fn Model.request_view(self, id: Int) -> RequestView {
+  Bundle { asked, parent, lacked_at_first, lacked_when_closed, .. } = @bundles[id - 1]
+  unmet = lacked_when_closed else @lacks(id)
+  status = if lacked_when_closed is not none {
+    "closed"
+  } else if unmet == 0 {
+    "filled"
+  } else {
+    "open"
+  }
+
+  RequestView { status, parent_id: parent, asked, rounding: asked - lacked_at_first, unmet }
+}
+
+fn Model.compare_records(self) {
+  nation = @office(:nation)
+  expect json.decode<List<NeedView>>(nation.get("/needs").json_at("items"))
+    == @wants.map(want => NeedView {
+      received: want.received,
+      unmet: want.lacks,
+      request_id: want.holder,
+    })
+
+  expect json.decode<List<RequestView>>(nation.get("/requests").json_at("items"))
+    == List.filled_by(@bundles.size, at => @request_view(at + 1))
+}
+
+fn first_need(shelter: Shelter, good: Good, quantity: Count, hurry: Hurry) -> Step {
+  :ask(Asking { shelter, good, quantity, hurry, is_additional: false })
+}
+
+// Every run begins with tents that are still waiting, and requests for blankets at all three
+// levels.
 const opening: List<Step> = [
-  :ask(:school, 23, :urgent),
-  :ask(:gym, 7, :routine),
-  :ask(:hall, 17, :urgent),
-  :combine(:north, 12),
-  :combine(:south, 5),
-  :combine(:region, 20),
+  first_need(:school, :blanket, 23, :urgent),
+  first_need(:gym, :blanket, 7, :routine),
+  first_need(:hall, :blanket, 17, :urgent),
+  first_need(:clinic, :blanket, 11, :urgent),
+  first_need(:camp, :blanket, 9, :routine),
+  first_need(:gym, :tent, 8, :critical),
+  first_need(:hall, :tent, 13, :routine),
+  first_need(:clinic, :tent, 6, :routine),
+  :combine(Rolling { desk: :south, good: :tent }),
+  :combine(Rolling { desk: :north, good: :blanket }),
+  :combine(Rolling { desk: :south, good: :blanket, carton_size: 5 }),
+  :combine(Rolling { desk: :region, good: :blanket, carton_size: 20, from_stock: 3 }),
+  :combine(Rolling { desk: :nation, good: :blanket }),
 ]
 
 test "the server agrees with a plain model" (steps: Steps) {
-  set_time_limit(5m)
+  set_time_limit(10m)
   with_server(() => {
-    world = create_world()
-    var model = Model {}
-    for step in opening + steps + [:deliver(1, 9)] { model.run(world, step) }
+    var model = Model.new()
+    for step in opening + steps + [:deliver(1, 9)] { model.run(step) }
+    for id in 1..=model.bundles.size {
+      expect column(model.office(:nation).get("/requests/{id}/needs"), "id") == model.wants_in(id)
+    }
   })
 }

@@ -58,8 +58,8 @@ pub data World {
   hall: Party,
 }
 
-pub fn create_world() -> World {
-  region = create_office("region")
+pub fn create_world(under: Party? = none) -> World {
+  region = create_office("region", under)
   (north, south) = (create_office("north", region), create_office("south", region))
   (school, gym) = (create_site("school", north), create_site("gym", north))
   hall = create_site("hall", south)
