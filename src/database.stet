@@ -193,5 +193,61 @@ pub Migrations is db.Schema {
       "need",
       "received = (select coalesce(sum(units), 0) from handover where handover.need_id = need.id)",
     ),
+
+    // `never_too_much` goes by what a need first asked for. This goes by what it still lacks, which
+    // is nothing once it's withdrawn, and can't be raised to make room.
+    db_rules.on_update(
+      "need_gets_only_what_it_lacks",
+      "need",
+      "new.received - old.received <= old.unmet and new.unmet <= old.unmet",
+    ),
+
+    // A handover goes to the place that asked, from the office whose request holds that need or
+    // part. That request is the shipment's own, or has a handover too, and so on up to the top.
+    //
+    // This isn't one of db_rules, because no one key ties these tables together, and every write
+    // to any of them would then have to take turns. It fails with the same code as those do.
+    db.step(
+      "handover_follows_the_links",
+      """
+        create function check_handover() returns trigger language plpgsql as $$
+        begin
+          perform from request holder
+          where holder.office_id = new.office_id
+            and holder.id = coalesce(
+              (select need.request_id from need
+               where need.id = new.need_id and need.site_id = new.to_id
+                 and need.unmet = new.still_unmet and not need.is_withdrawn),
+              (select part.parent_id from request part
+               where part.id = new.part_id and part.office_id = new.to_id
+                 and part.unmet = new.still_unmet))
+            and (exists (select 1 from handover above
+                         where above.part_id = holder.id and above.shipment_id = new.shipment_id)
+              or exists (select 1 from shipment
+                         where shipment.id = new.shipment_id and shipment.request_id = holder.id));
+          if not found then
+            raise using errcode = '23R01', constraint = 'handover_follows_the_links';
+          end if;
+          return null;
+        end $$;
+        create constraint trigger handover_follows_the_links after insert on handover
+          deferrable initially deferred for each row execute function check_handover()
+        """,
+    ),
+    db_rules.on_update("handover_is_final", "handover", "false"),
+
+    // What's delivered for a request that's held by a higher one is counted up there.
+    db_rules.on_insert(
+      "shipment_fits_its_request",
+      "shipment",
+      """
+        exists (
+          select 1 from request
+          where request.id = new.request_id and not request.is_closed
+            and request.office_id = new.office_id and request.item_id = new.item_id
+            and (new.source = 'stock' or request.parent_id is null)
+            and (new.left_over = 0 or (new.source = 'delivery' and request.unmet = 0)))
+        """,
+    ),
   ]
 }

@@ -1,0 +1,144 @@
+// Writes shipments straight to the database, as a faulty route might. All of their totals add up.
+import keys
+import server/scenarios
+import ./scene { Combining, World, create_item, create_world, refusal, with_server }
+
+with scenarios
+with Keys, keys.KeyChecks = scene.test_keys()
+
+// An office hands `units` to a site. As it stands, it's a true delivery after `set_up`.
+data Forgery {
+  request_id: Int = 1,
+  office_id: Int = 2,
+  item_id: Int = 1,
+  source: Text = "delivery",
+  to_id: Int = 5,
+  need_id: Int = 1,
+  units: Int = 2,
+  still_unmet: Int = 8,
+  left_over: Int = 0,
+}
+
+// The gym has two needs for 10, which are in the north's requests 1 and 2. The hall's need for 10
+// is in the south's request 3.
+fn set_up() -> World {
+  world = create_world()
+  expect world.north.id == 2 and world.gym.id == 5
+  for (site, office) in [
+    (world.gym, world.north),
+    (world.gym, world.north),
+    (world.hall, world.south),
+  ] {
+    _ = office.combine(Combining { need_ids: [site.ask(world.blankets, 10)] })
+  }
+
+  world
+}
+
+fn Forgery.refusal(self) -> Text {
+  refusal("""
+    with shipped as (
+      insert into shipment (request_id, office_id, item_id, source, quantity, distributed, left_over)
+      values ({@request_id}, {@office_id}, {@item_id}, {@source}, {@units + @left_over}, {@units},
+        {@left_over})
+      returning id),
+    listed as (
+      insert into distribution_list (shipment_id, office_id, item_id, units)
+      select id, {@office_id}, {@item_id}, {@units} from shipped),
+    handed as (
+      insert into handover (shipment_id, office_id, to_id, need_id, units, still_unmet)
+      select id, {@office_id}, {@to_id}, {@need_id}, {@units}, {@still_unmet} from shipped),
+    counted as (
+      update need set received = received + {@units} where id = {@need_id}
+      returning request_id, is_withdrawn)
+    update request set unmet = unmet - {@units}
+    where id = (select request_id from counted where not is_withdrawn)
+    """)
+}
+
+test "the database accepts a true shipment, whoever writes it" {
+  with_server(() => {
+    world = set_up()
+    expect Forgery {}.refusal() == "it was accepted"
+    expect Forgery { units: 8, still_unmet: 0, left_over: 3 }.refusal() == "it was accepted"
+    expect world.received() == [10, 0, 0]
+  })
+}
+
+test "the database gives nothing to a need that's withdrawn" {
+  with_server(() => {
+    world = set_up()
+    _ = world.gym.withdraw(1)
+    expect Forgery { still_unmet: 0 }.refusal().contains("need_gets_only_what_it_lacks")
+    in_name_only = Forgery { units: 0, still_unmet: 0, left_over: 1 }
+    expect in_name_only.refusal().contains("handover_follows_the_links")
+    expect world.received() == [0, 0, 0]
+  })
+}
+
+test "the database doesn't let a need grow, or come back once it's withdrawn" {
+  with_server(() => {
+    world = create_world()
+    _ = world.gym.ask(world.blankets, 10)
+    expect refusal("update need set quantity = 11").contains("need_gets_only_what_it_lacks")
+    _ = world.gym.withdraw(1)
+    expect refusal("update need set is_withdrawn = false").contains("need_gets_only_what_it_lacks")
+  })
+}
+
+test "the database gives goods only to a need in the shipment's request, and at its own site" {
+  with_server(() => {
+    world = set_up()
+    for forgery in [
+      Forgery { need_id: 2 },
+      Forgery { need_id: 3, to_id: world.hall.id },
+      Forgery { need_id: world.gym.ask(world.blankets, 10) },
+      Forgery { to_id: world.school.id },
+      Forgery { still_unmet: 7 },
+    ] {
+      expect forgery.refusal().contains("handover_follows_the_links")
+    }
+
+    expect Forgery {}.refusal() == "it was accepted"
+    expect refusal("update handover set to_id = {world.school.id}").contains("handover_is_final")
+  })
+}
+
+test "the database has goods go through each office that holds the need" {
+  with_server(() => {
+    world = set_up()
+    region = world.region.combine(Combining { request_ids: [1] }).int_at("id")
+    _ = world.region.deliver(region, 1)
+
+    // Neither the north's other request nor its need is in that delivery.
+    strays: List<(Int, Int, Int?, Int?)> = [
+      (world.region.id, world.north.id, none, 2),
+      (world.north.id, world.gym.id, 2, none),
+    ]
+    for (office_id, to_id, need_id, part_id) in strays {
+      expect refusal("""
+        insert into handover (shipment_id, office_id, to_id, need_id, part_id, units, still_unmet)
+        values (1, {office_id}, {to_id}, {need_id}, {part_id}, 0, 10)
+        """)
+        .contains("handover_follows_the_links")
+    }
+  })
+}
+
+test "the database refuses a shipment that holds goods back, or doesn't fit its request" {
+  with_server(() => {
+    world = set_up()
+    for forgery in [
+      Forgery { left_over: 1 },
+      Forgery { source: "stock", units: 10, still_unmet: 0, left_over: 1 },
+      Forgery { item_id: create_item("tent", 1).int_at("id") },
+    ] {
+      expect forgery.refusal().contains("shipment_fits_its_request")
+    }
+
+    _ = world.region.combine(Combining { request_ids: [1] })
+    _ = world.north.fill(1, 10)
+    counted_above = Forgery { units: 0, still_unmet: 0, left_over: 1 }
+    expect counted_above.refusal().contains("shipment_fits_its_request")
+  })
+}
