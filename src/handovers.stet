@@ -1,16 +1,18 @@
 // Turns the sites' shares into what each office has to pass to each place that asked it.
 import sql { Row }
-import ./units { Total, Units }
+import ./units { Quantity, Total, Units }
 
-// One of the requests that a shipment goes through. Only the top one has no parent.
+// One of the requests that a shipment goes through.
 pub data Holder { id: Int, office_id: Int, parent_id: Int?, unmet: Total }
 
 // A need's part of a shipment, and what it lacked before that.
-pub data Share { need_id: Int, site_id: Int, holder_id: Int, units: Units, unmet: Units }
+pub data Share { need_id: Int, site_id: Int, holder_id: Int, units: Units, unmet: Quantity }
 
-// It's either to a site for a need, or to a lower office for its request.
-pub data Handover is Row {
+// It's either to a site for a need, or to a lower office for its request. `holder_id` is the
+// request that holds that need or part.
+pub data Handover {
   office_id: Int,
+  holder_id: Int = 0,
   to_id: Int,
   need_id: Int? = none,
   part_id: Int? = none,
@@ -18,15 +20,83 @@ pub data Handover is Row {
   still_unmet: Total,
 }
 
-// Whoever was short gets a handover, even of nothing, so that they know not to expect anything.
-pub fn plan(holders: [Holder], shares: [Share]) -> List<Handover> {
-  offices = Map.of(holders, holder => (holder.id, holder.office_id))
-  var passing = Map.of(holders, holder => (holder.id, 0)), handovers = List<Handover>()
-  for share in shares {
-    if share.unmet == 0 { continue }
-    passing[share.holder_id] += share.units
+pub Handover is Row { skip holder_id }
+
+// The units that have to go through a request's office, as far as they've been added up.
+data Passing { office_id: Int, units: Total }
+
+// There's a handover for each share, in the same order, and then one for each part that was short.
+// Those are made even for nothing, so that whoever was short knows not to expect anything.
+//
+// `parts` are the requests under `top`, oldest first. It panics if they don't lead up to `top`.
+pub fn plan(top: Holder, parts: [Holder], shares: [Share]) -> List<Handover> {
+  claim result.size >= shares.size
+  claim every at, share in shares { is_for_share(result[at], share) }
+  claim every at in shares.size..result.size {
+    any part in parts { is_for_part(result[at], part) }
+  }
+
+  claim every part in parts {
+    part.unmet == 0 or any handover in result { is_for_part(handover, part) }
+  }
+
+  claim every handover in result {
+    is_from(handover, top) or any part in parts { is_from(handover, part) }
+  }
+
+  // What's handed over for a request is what its office passes on for it.
+  claim every handover in result {
+    if handover.part_id is some(id) { handover.units == passed_on_for(result, id) }
+  }
+
+  // No office keeps a unit or has to find one. The top one starts with all of the shares.
+  claim every office_id: Int {
+    given_by(result, office_id)
+      == handed_to(result, office_id)
+        + if office_id == top.office_id { shares.sum(share => share.units) } else { 0 }
+  }
+
+  var passing = Map.of_pairs([(top.id, Passing { office_id: top.office_id, units: 0 })])
+  for at, part in parts {
+    invariant passing.get(top.id) is some(one) and one.office_id == top.office_id
+    invariant every i in 0..at {
+      parts[i].id != top.id
+        and passing.get(parts[i].id) is some(one)
+        and one.office_id == parts[i].office_id
+    }
+
+    invariant every id, one in passing {
+      one.units == 0 and (id == top.id or any i in 0..at { parts[i].id == id })
+    }
+
+    if passing.has(part.id) { panic("each request is listed once") }
+    passing[part.id] = Passing { office_id: part.office_id, units: 0 }
+  }
+
+  spec offices = passing
+  var handovers = List<Handover>()
+  for at, share in shares {
+    invariant handovers.size == at
+    invariant every i in 0..at { is_for_share(handovers[i], shares[i]) }
+    invariant every id: Int { passing.has(id) == offices.has(id) }
+    invariant every id, one in passing {
+      one.office_id == offices[id].office_id and one.units == passed_on_for(handovers, id)
+    }
+
+    invariant every handover in handovers {
+      offices.get(handover.holder_id) is some(one) and one.office_id == handover.office_id
+    }
+
+    invariant passing.values().sum(one => one.units) == shares[..at].sum(done => done.units)
+    invariant every office_id: Int {
+      given_by(handovers, office_id)
+        == handed_to(handovers, office_id) + owed_by(passing, office_id)
+    }
+
+    passing[share.holder_id].units += share.units
     handovers.push(Handover {
-      office_id: offices[share.holder_id],
+      office_id: passing[share.holder_id].office_id,
+      holder_id: share.holder_id,
       to_id: share.site_id,
       need_id: share.need_id,
       units: share.units,
@@ -35,13 +105,48 @@ pub fn plan(holders: [Holder], shares: [Share]) -> List<Handover> {
   }
 
   // A request is older than the one that holds it, so its total is complete when its turn comes.
-  for part in holders.sorted_by(holder => holder.id) {
-    parent_id = part.parent_id else continue
-    if part.unmet == 0 { continue }
-    passed = passing[part.id]
-    passing[parent_id] += passed
+  for at, part in parts {
+    invariant handovers.size >= shares.size
+    invariant every i in 0..shares.size { is_for_share(handovers[i], shares[i]) }
+    invariant every i in shares.size..handovers.size {
+      any done in parts { is_for_part(handovers[i], done) }
+    }
+
+    invariant every i in 0..at {
+      parts[i].unmet == 0 or any handover in handovers { is_for_part(handover, parts[i]) }
+    }
+
+    invariant passing.has(top.id)
+    invariant every i in 0..at { not passing.has(parts[i].id) }
+    invariant every id, one in passing {
+      offices.has(id)
+        and one.office_id == offices[id].office_id
+        and one.units == passed_on_for(handovers, id)
+    }
+
+    invariant every handover in handovers {
+      offices.get(handover.holder_id) is some(one) and one.office_id == handover.office_id
+    }
+
+    invariant every handover in handovers {
+      if handover.part_id is some(id) {
+        not passing.has(id) and handover.units == passed_on_for(handovers, id)
+      }
+    }
+
+    invariant passing.values().sum(one => one.units) == shares.sum(done => done.units)
+    invariant every office_id: Int {
+      given_by(handovers, office_id)
+        == handed_to(handovers, office_id) + owed_by(passing, office_id)
+    }
+
+    passed = (passing.swap_remove(part.id) else panic("each request is listed once")).units
+    if part.unmet == 0 and passed == 0 { continue }
+    holder_id = part.parent_id else panic("it was found by its parent")
+    passing[holder_id].units += passed
     handovers.push(Handover {
-      office_id: offices[parent_id],
+      office_id: passing[holder_id].office_id,
+      holder_id,
       to_id: part.office_id,
       part_id: part.id,
       units: passed,
@@ -49,5 +154,52 @@ pub fn plan(holders: [Holder], shares: [Share]) -> List<Handover> {
     })
   }
 
+  prove every id, _ in passing { id == top.id }
+  spec last = passing.entry_list()
+  prove last.size >= 1
+  prove last[0].key == top.id and last[last.size - 1].key == top.id
+  prove passing.size == 1
   handovers
+}
+
+spec fn is_for_share(handover: Handover, share: Share) -> Bool {
+  handover.need_id == share.need_id
+    and handover.part_id is none
+    and handover.holder_id == share.holder_id
+    and handover.to_id == share.site_id
+    and handover.units == share.units
+    and handover.still_unmet == share.unmet - share.units
+}
+
+spec fn is_for_part(handover: Handover, part: Holder) -> Bool {
+  handover.part_id == part.id
+    and handover.need_id is none
+    and part.unmet > 0
+    and part.parent_id == handover.holder_id
+    and handover.to_id == part.office_id
+    and handover.still_unmet == part.unmet - handover.units
+}
+
+spec fn is_from(handover: Handover, holder: Holder) -> Bool {
+  handover.holder_id == holder.id and handover.office_id == holder.office_id
+}
+
+spec fn passed_on_for(handovers: [Handover], request_id: Int) -> Int {
+  handovers.sum(one => if one.holder_id == request_id { one.units } else { 0 })
+}
+
+pub spec fn given_by(handovers: [Handover], office_id: Int) -> Int {
+  handovers.sum(one => if one.office_id == office_id { one.units } else { 0 })
+}
+
+pub spec fn handed_to(handovers: [Handover], office_id: Int) -> Int {
+  handovers.sum(one => if one.part_id is not none and one.to_id == office_id {
+    one.units
+  } else {
+    0
+  })
+}
+
+spec fn owed_by(passing: Map<Int, Passing>, office_id: Int) -> Int {
+  passing.values().sum(one => if one.office_id == office_id { one.units } else { 0 })
 }

@@ -86,7 +86,9 @@ pub fn share_down(
   quantity: Amount,
 ) -> Shipment {
   holder_ids = requests.ids_from(edit tx, office.requests_under().read_only(), top.id)
-  holders = tx.all<Request>("select * from {office.requests_under()} where id = any({holder_ids})")
+  parts = tx.all<Request>(
+    "select * from {office.requests_under()} where parent_id = any({holder_ids}) order by id"
+  )
   short = tx.all<Need>("""
     select * from {office.needs_under()} where request_id = any({holder_ids}) and unmet > 0
     order by id
@@ -107,7 +109,8 @@ pub fn share_down(
     """))
 
   planned = handovers.plan(
-    holders.map(request => as_holder(request, top)),
+    as_holder(top),
+    parts.map(part => as_holder(part)),
     List.filled_by(short.size, at => as_share(short[at], division.shares[at])),
   )
   save_lists(edit tx, office, shipment, planned)
@@ -116,9 +119,9 @@ pub fn share_down(
   shipment
 }
 
-fn as_holder(request: Request, top: Request) -> Holder {
-  parent_id = if request.id == top.id { none } else { request.parent_id }
-  Holder { id: request.id, office_id: request.office_id, parent_id, unmet: request.unmet }
+fn as_holder(request: Request) -> Holder {
+  Request { id, office_id, parent_id, unmet, .. } = request
+  Holder { id, office_id, parent_id, unmet }
 }
 
 fn as_share(need: Need, share: units.Units) -> Share {
