@@ -30,16 +30,8 @@ data Passing { office_id: Int, units: Total }
 //
 // `parts` are the requests under `top`, oldest first. It panics if they don't lead up to `top`.
 pub fn plan(top: Holder, parts: [Holder], shares: [Share]) -> List<Handover> {
-  claim result.size >= shares.size
-  claim every at, share in shares { is_for_share(result[at], share) }
-  claim every at in shares.size..result.size {
-    any part in parts { is_for_part(result[at], part) }
-  }
-
-  claim every part in parts {
-    part.unmet == 0 or any handover in result { is_for_part(handover, part) }
-  }
-
+  claim are_for_shares(result, shares)
+  claim are_for_parts(result, shares.size, parts)
   claim every handover in result {
     is_from(handover, top) or any part in parts { is_from(handover, part) }
   }
@@ -56,42 +48,12 @@ pub fn plan(top: Holder, parts: [Holder], shares: [Share]) -> List<Handover> {
         + if office_id == top.office_id { shares.sum(share => share.units) } else { 0 }
   }
 
-  var passing = Map.of_pairs([(top.id, Passing { office_id: top.office_id, units: 0 })])
-  for at, part in parts {
-    invariant passing.get(top.id) is some(one) and one.office_id == top.office_id
-    invariant every i in 0..at {
-      parts[i].id != top.id
-        and passing.get(parts[i].id) is some(one)
-        and one.office_id == parts[i].office_id
-    }
-
-    invariant every id, one in passing {
-      one.units == 0 and (id == top.id or any i in 0..at { parts[i].id == id })
-    }
-
-    if passing.has(part.id) { panic("each request is listed once") }
-    passing[part.id] = Passing { office_id: part.office_id, units: 0 }
-  }
-
-  spec offices = passing
-  var handovers = List<Handover>()
+  var passing = nothing_passing(top, parts), handovers = List<Handover>()
+  spec at_first = passing
   for at, share in shares {
-    invariant handovers.size == at
-    invariant every i in 0..at { is_for_share(handovers[i], shares[i]) }
-    invariant every id: Int { passing.has(id) == offices.has(id) }
-    invariant every id, one in passing {
-      one.office_id == offices[id].office_id and one.units == passed_on_for(handovers, id)
-    }
-
-    invariant every handover in handovers {
-      offices.get(handover.holder_id) is some(one) and one.office_id == handover.office_id
-    }
-
-    invariant passing.values().sum(one => one.units) == shares[..at].sum(done => done.units)
-    invariant every office_id: Int {
-      given_by(handovers, office_id)
-        == handed_to(handovers, office_id) + owed_by(passing, office_id)
-    }
+    invariant handovers.size == at and every i in 0..at { is_for_share(handovers[i], shares[i]) }
+    invariant every id: Int { passing.has(id) == at_first.has(id) }
+    invariant books_balance(handovers, passing, at_first, shares[..at].sum(done => done.units))
 
     passing[share.holder_id].units += share.units
     handovers.push(Handover {
@@ -106,39 +68,10 @@ pub fn plan(top: Holder, parts: [Holder], shares: [Share]) -> List<Handover> {
 
   // A request is older than the one that holds it, so its total is complete when its turn comes.
   for at, part in parts {
-    invariant handovers.size >= shares.size
-    invariant every i in 0..shares.size { is_for_share(handovers[i], shares[i]) }
-    invariant every i in shares.size..handovers.size {
-      any done in parts { is_for_part(handovers[i], done) }
-    }
-
-    invariant every i in 0..at {
-      parts[i].unmet == 0 or any handover in handovers { is_for_part(handover, parts[i]) }
-    }
-
-    invariant passing.has(top.id)
-    invariant every i in 0..at { not passing.has(parts[i].id) }
-    invariant every id, one in passing {
-      offices.has(id)
-        and one.office_id == offices[id].office_id
-        and one.units == passed_on_for(handovers, id)
-    }
-
-    invariant every handover in handovers {
-      offices.get(handover.holder_id) is some(one) and one.office_id == handover.office_id
-    }
-
-    invariant every handover in handovers {
-      if handover.part_id is some(id) {
-        not passing.has(id) and handover.units == passed_on_for(handovers, id)
-      }
-    }
-
-    invariant passing.values().sum(one => one.units) == shares.sum(done => done.units)
-    invariant every office_id: Int {
-      given_by(handovers, office_id)
-        == handed_to(handovers, office_id) + owed_by(passing, office_id)
-    }
+    invariant are_for_shares(handovers, shares)
+    invariant are_for_parts(handovers, shares.size, parts[..at])
+    invariant passing.has(top.id) and every i in 0..at { not passing.has(parts[i].id) }
+    invariant books_balance(handovers, passing, at_first, shares.sum(done => done.units))
 
     passed = (passing.swap_remove(part.id) else panic("each request is listed once")).units
     if part.unmet == 0 and passed == 0 { continue }
@@ -154,12 +87,39 @@ pub fn plan(top: Holder, parts: [Holder], shares: [Share]) -> List<Handover> {
     })
   }
 
-  prove every id, _ in passing { id == top.id }
-  spec last = passing.entry_list()
-  prove last.size >= 1
-  prove last[0].key == top.id and last[last.size - 1].key == top.id
-  prove passing.size == 1
+  proof only_one_is_left(passing, top.id)
   handovers
+}
+
+fn nothing_passing(top: Holder, parts: [Holder]) -> Map<Int, Passing> {
+  claim has_just(result, top, parts)
+
+  var passing = Map.of_pairs([(top.id, Passing { office_id: top.office_id, units: 0 })])
+  for at, part in parts {
+    invariant has_just(passing, top, parts[..at])
+
+    if passing.has(part.id) { panic("each request is listed once") }
+    passing[part.id] = Passing { office_id: part.office_id, units: 0 }
+  }
+
+  passing
+}
+
+// ## The terms of the claims
+
+// The first handovers are for the shares, in the same order.
+spec fn are_for_shares(handovers: [Handover], shares: [Share]) -> Bool {
+  handovers.size >= shares.size and every at, share in shares { is_for_share(handovers[at], share) }
+}
+
+// Those from `first` on are for the parts that were short, and none of those is left out.
+spec fn are_for_parts(handovers: [Handover], first: Size, parts: [Holder]) -> Bool {
+  every at in first..handovers.size {
+    any part in parts { is_for_part(handovers[at], part) }
+  }
+    and every part in parts {
+      part.unmet == 0 or any one in handovers { is_for_part(one, part) }
+    }
 }
 
 spec fn is_for_share(handover: Handover, share: Share) -> Bool {
@@ -193,13 +153,62 @@ pub spec fn given_by(handovers: [Handover], office_id: Int) -> Int {
 }
 
 pub spec fn handed_to(handovers: [Handover], office_id: Int) -> Int {
-  handovers.sum(one => if one.part_id is not none and one.to_id == office_id {
-    one.units
-  } else {
-    0
+  handovers.sum(one => {
+    if one.part_id is not none and one.to_id == office_id { one.units } else { 0 }
   })
+}
+
+// ## Why they hold
+
+// There's an empty total for each of these requests, and for no other.
+spec fn has_just(passing: Map<Int, Passing>, top: Holder, parts: [Holder]) -> Bool {
+  passing.get(top.id) is some(first)
+    and first.office_id == top.office_id
+    and every part in parts {
+      part.id != top.id and passing.get(part.id) is some(one) and one.office_id == part.office_id
+    }
+    and every id, one in passing {
+      one.units == 0 and (id == top.id or any part in parts { part.id == id })
+    }
+}
+
+// A request is in `passing` until it has its own handover. Either way, its total is what its office
+// has handed over for it, and the totals that are still there add up to `in_all`.
+spec fn books_balance(
+  handovers: [Handover],
+  passing: Map<Int, Passing>,
+  at_first: Map<Int, Passing>,
+  in_all: Int,
+) -> Bool {
+  passing.values().sum(one => one.units) == in_all
+    and every id, one in passing {
+      at_first.has(id)
+        and one.office_id == at_first[id].office_id
+        and one.units == passed_on_for(handovers, id)
+    }
+    and every handover in handovers {
+      at_first.get(handover.holder_id) is some(one) and one.office_id == handover.office_id
+    }
+    and every handover in handovers {
+      if handover.part_id is some(id) {
+        not passing.has(id) and handover.units == passed_on_for(handovers, id)
+      }
+    }
+    and every office_id: Int {
+      given_by(handovers, office_id)
+        == handed_to(handovers, office_id) + owed_by(passing, office_id)
+    }
 }
 
 spec fn owed_by(passing: Map<Int, Passing>, office_id: Int) -> Int {
   passing.values().sum(one => if one.office_id == office_id { one.units } else { 0 })
+}
+
+proof fn only_one_is_left(passing: Map<Int, Passing>, last_id: Int) {
+  require passing.has(last_id), every id, _ in passing { id == last_id }
+  claim passing.size == 1
+
+  left = passing.entry_list()
+  prove left.size >= 1
+  prove left[0].key == last_id and left[left.size - 1].key == last_id
 }
