@@ -144,7 +144,7 @@ spec fn is_from(handover: Handover, holder: Holder) -> Bool {
   handover.holder_id == holder.id and handover.office_id == holder.office_id
 }
 
-spec fn passed_on_for(handovers: [Handover], request_id: Int) -> Int {
+pub spec fn passed_on_for(handovers: [Handover], request_id: Int) -> Int {
   handovers.sum(one => if one.holder_id == request_id { one.units } else { 0 })
 }
 

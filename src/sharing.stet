@@ -97,7 +97,7 @@ pub fn divide(quantity: Total, needs: [Need]) -> Division {
 }
 
 // Whether `a`, when it lacks `a_unmet` units, gets a unit before `b` does when it lacks `b_unmet`.
-spec fn comes_first(a: Need, a_unmet: Int, b: Need, b_unmet: Int, is_a_earlier: Bool) -> Bool {
+pub spec fn comes_first(a: Need, a_unmet: Int, b: Need, b_unmet: Int, is_a_earlier: Bool) -> Bool {
   if a.urgency != b.urgency { return a.urgency.rank > b.urgency.rank }
   if a_unmet * b.quantity == b_unmet * a.quantity { return is_a_earlier }
   a_unmet * b.quantity > b_unmet * a.quantity

@@ -8,10 +8,10 @@ import server/http { Created }
 import server/row
 import server/verbs { Verbs }
 import ./access { Office, Viewer }
-import ./handovers { Handover, Holder, Share }
+import ./allotment { Allotment }
+import ./handovers { Handover }
 import ./needs { Need }
 import ./requests { Request }
-import ./sharing
 import ./units { Paging, Total }
 
 pub fn add_routes(edit router: http.Router<Text>) {
@@ -94,51 +94,26 @@ pub fn share_down(
     order by id
     """)
 
-  division = sharing.divide(quantity, short.map(need => sharing.Need {
-    urgency: need.urgency,
-    quantity: need.quantity,
-    unmet: need.unmet,
-  }))
-
+  allotted = allotment.allot(quantity, top, parts, short)
   shipment = row.required(tx.execute_one<Shipment>("""
     insert into {office.shipments()}
       (request_id, office_id, item_id, source, quantity, distributed, left_over)
-    values ({top.id}, {office.id}, {top.item_id}, {source}, {quantity}, {division.shares.sum()},
-      {division.left_over})
+    values ({top.id}, {office.id}, {top.item_id}, {source}, {quantity}, {allotted.distributed},
+      {allotted.left_over})
     returning *
     """))
 
-  planned = handovers.plan(
-    as_holder(top),
-    parts.map(part => as_holder(part)),
-    List.filled_by(short.size, at => as_share(short[at], division.shares[at])),
-  )
-  save_lists(edit tx, office, shipment, planned)
-  count_as_received(edit tx, office, shipment, planned)
+  save_lists(edit tx, office, shipment, allotted)
+  count_as_received(edit tx, office, shipment, allotted)
   requests.reduce_unmet(edit tx, office.requests_over(), top.parent_id, shipment.distributed)
   shipment
-}
-
-fn as_holder(request: Request) -> Holder {
-  Request { id, office_id, parent_id, unmet, .. } = request
-  Holder { id, office_id, parent_id, unmet }
-}
-
-fn as_share(need: Need, share: units.Units) -> Share {
-  holder_id = need.request_id else panic("it was found by its request")
-  Share { need_id: need.id, site_id: need.site_id, holder_id, units: share, unmet: need.unmet }
 }
 
 data NewList is Row { shipment_id: Int, office_id: Int, item_id: Int, units: Int }
 data NewHandover is Row { shipment_id: Int, handover: Handover }
 
-fn save_lists(edit tx: Tx, office: Office, shipment: Shipment, planned: [Handover]) {
-  var totals = Map.of_pairs([(office.id, 0)])
-  for handover in planned {
-    totals.get_or_insert(handover.office_id, 0) += handover.units
-  }
-
-  lists = totals.map((office_id, total) => NewList {
+fn save_lists(edit tx: Tx, office: Office, shipment: Shipment, allotted: Allotment) {
+  lists = allotted.lists.map((office_id, total) => NewList {
     shipment_id: shipment.id,
     office_id,
     item_id: shipment.item_id,
@@ -148,12 +123,12 @@ fn save_lists(edit tx: Tx, office: Office, shipment: Shipment, planned: [Handove
   _ = tx.insert_all(office.lists_under(), lists)
   _ = tx.insert_all(
     office.handovers_under(),
-    planned.map(handover => NewHandover { shipment_id: shipment.id, handover }),
+    allotted.handovers.map(handover => NewHandover { shipment_id: shipment.id, handover }),
   )
 }
 
-fn count_as_received(edit tx: Tx, office: Office, shipment: Shipment, planned: [Handover]) {
-  given = planned.filter(handover => handover.units > 0)
+fn count_as_received(edit tx: Tx, office: Office, shipment: Shipment, allotted: Allotment) {
+  given = allotted.handovers.filter(handover => handover.units > 0)
   tx.execute("""
     update {office.needs_under()} set received = received + (
       select handover.units from {office.handovers_under()}

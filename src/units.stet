@@ -27,5 +27,8 @@ pub table Urgency | rank: Int {
   critical        | 2
 }
 
+// The claims about shares go by the ranks, so they'd still hold if those were in the wrong order.
+claim Urgency.routine.rank < Urgency.urgent.rank < Urgency.critical.rank
+
 pub Urgency is Json
 pub Urgency is Row
