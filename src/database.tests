@@ -142,3 +142,22 @@ test "the database refuses a shipment that holds goods back, or doesn't fit its 
     expect counted_above.refusal().contains("shipment_fits_its_request")
   })
 }
+
+// Records a delivery to request 1 that's all left over, and returns why it's refused.
+fn surplus_at(office_id: Int) -> Text {
+  refusal("""
+    insert into shipment (request_id, office_id, item_id, source, quantity, distributed, left_over)
+    values (1, {office_id}, 1, 'delivery', 5, 0, 5)
+    """)
+}
+
+test "the database takes a shipment only from its request's office, and until that's closed" {
+  with_server(() => {
+    world = set_up()
+    _ = world.north.fill(1, 10)
+    expect surplus_at(world.south.id).contains("shipment_fits_its_request")
+    expect surplus_at(world.north.id) == "it was accepted"
+    _ = world.north.close(1)
+    expect surplus_at(world.north.id).contains("shipment_fits_its_request")
+  })
+}

@@ -96,3 +96,24 @@ test "what's withdrawn or filled lower down comes off every request above" {
     expect column(rungs[0].office.get("/distribution-lists"), "id") == []
   })
 }
+
+test "a need that's withdrawn as a delivery arrives gets its whole share or none" {
+  set_time_limit(5m)
+  with_server(() => {
+    world = create_world()
+    chain = world.request_blankets()
+    replies = simulate(only: [], () => tasks.map_index(2, turn => {
+      if turn == 0 {
+        world.school.withdraw(chain.school)
+      } else {
+        world.region.deliver(chain.region, 30)
+      }
+    }))
+
+    is_withdrawn_first = replies[0].int_at("received") == 0
+    expect replies[1].int_at("distributed") == 30
+    expect world.received() == if is_withdrawn_first { [0, 5, 25] } else { [12, 3, 15] }
+    expect world.region.get("/requests/{chain.region}").int_at("unmet")
+      == if is_withdrawn_first { 30 } else { 42 }
+  })
+}

@@ -48,6 +48,20 @@ test "urgency counts across districts" {
   })
 }
 
+test "a tie goes to the oldest need, whichever site, district or request it's in" {
+  with_server(() => {
+    world = create_world()
+    need_ids = [world.gym, world.hall, world.school].map(site => site.ask(world.blankets, 5))
+    north = world.north.combine(Combining { need_ids: [need_ids[2], need_ids[0]] }).int_at("id")
+    south = world.south.combine(Combining { need_ids: [need_ids[1]] }).int_at("id")
+    region = world.region.combine(Combining { request_ids: [south, north] }).int_at("id")
+    for expected in [[1, 0, 0], [1, 1, 0], [1, 1, 1], [2, 1, 1]] {
+      _ = world.region.deliver(region, 1)
+      expect world.received() == expected[..]
+    }
+  })
+}
+
 test "only the office at the top records a delivery, of a real amount and with a key" {
   with_server(() => {
     world = create_world()
