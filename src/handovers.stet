@@ -207,8 +207,4 @@ spec fn owed_by(passing: Map<Int, Passing>, office_id: Int) -> Int {
 proof fn only_one_is_left(passing: Map<Int, Passing>, last_id: Int) {
   require passing.has(last_id), every id, _ in passing { id == last_id }
   claim passing.size == 1
-
-  left = passing.entry_list()
-  prove left.size >= 1
-  prove left[0].key == last_id and left[left.size - 1].key == last_id
 }
