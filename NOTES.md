@@ -10,6 +10,9 @@
   may close its request, and only then can what's still unmet be combined again.
 - **Who may do what?** The spec is silent. Here an admin sets up the places and the items, and each
   site and office has one token.
+- **How private is a place's data?** Here others can't see its records, but can infer a little. Ids
+  are counted for all places together, so a new one tells how many records there are. And a share of
+  a short delivery depends on what the others in the same request need.
 
 ## Rules that must always hold
 1. What's handed out and what's left over add up exactly to the delivery, and each office passes on
@@ -20,7 +23,7 @@
    stays there.
 5. Nobody is passed over for a need that's less urgent, or just as urgent and better supplied, and
    nothing is left over while someone in the request is short.
-6. A delivery that's sent again, as after a lost reply, counts once.
+6. A delivery or a stock fill that's sent again, as after a lost reply, counts once.
 7. A place sees only its own records and those of the places under it, and acts only for itself.
 
 ## Other rules

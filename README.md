@@ -73,18 +73,46 @@ In a request, `combined` is what the office was asked for, and `asked` is what i
 `rounding` is the part of that order which no site needed, and `unmet` is what the sites need now.
 
 ## What's proved, and what isn't
-**Proved,** of the two calculations:
-- Dividing a shipment (src/sharing.stet): the shares and what's left over add up exactly to it, no
-  share is more than its need still lacks, and nothing is left over while a need is short. No unit
-  goes to one need while another comes before it by the rule above.
-- Rounding (src/cartons.stet): an order is the fewest full cartons that cover what was combined less
-  the stock, or nothing if the stock met every need. It's never less than the sites still need.
+**Proved, of a shipment,** from the rows that were read for it to the lists that are to be saved
+(src/allotment.stet, which builds on src/sharing.stet and src/handovers.stet):
+- What the sites are handed and what's left over add up exactly to the shipment.
+- No need gets more than it still lacks, and nothing is left over while one is short. No unit goes
+  to one need while another comes before it by the rule above.
+- Each need and each lower request that was short has an entry, for the place that asked, on the
+  list of the office that holds it. A list's total is the sum of its entries.
+- Each lower office passes on exactly what it's handed, both in all and for each of its requests.
+  The office that records the shipment passes on exactly what's distributed.
+- Rounding changes nobody's share: every entry and every list is the same whatever the requests'
+  carton sizes, and whatever they combined, asked for or added as rounding.
 
-**Checked by the database at every commit:** a shipment adds up to what sites are handed plus what's
-left over. Each office passes on exactly what it gets. No need receives more than it asked for. A
-need or a request is directly in only one request that isn't closed.
+**Proved, of an order** (src/cartons.stet): it's the fewest full cartons that cover what was combined
+less the stock, or nothing if the stock met every need. It's never less than the sites still need.
 
-**Only tested:** finding a request's needs and giving them to those calculations, which is also what
-keeps rounding out of the shares; which entry goes on which office's list; who may see and do what;
-and retries, crashes and races. The tests compare the server with a plain model. Scripts race two
-real copies, and run the largest request, whose delivery takes about two seconds on an idle server.
+**Where the proofs stop.** They don't see any SQL, so they don't say that the right rows are read,
+oldest first, or that the result is saved as it is. Nor do they cover adding up the totals that an
+order is given. They're about calculations that finish: rows that don't fit together, such as a need
+whose request wasn't read, cause a panic, and then nothing is saved.
+
+**Checked by the database at every commit,** whoever writes (src/database.stet):
+- A shipment adds up to what sites are handed plus what's left over, and each office passes on
+  exactly what it gets.
+- No need receives more than it still lacks, and one that's withdrawn gets nothing.
+- A new entry is for a need or a request that the shipment's request holds, however far down. It goes
+  from the office that holds it to the place that asked, and can't be updated afterward.
+- A new shipment is for its office's own request, which isn't closed. Something is left over only
+  from a delivery, and only if the request is filled.
+- A need or a request is directly in only one request that isn't closed, and such a request's `unmet`
+  is the sum of theirs.
+
+**Only tested:**
+- That a valid request is accepted, and that the server reads and saves the right rows, which the
+  order of the shares depends on. It's compared with a plain model, on three levels of offices and
+  two items, down to each entry of each list. Fixed examples go five levels deep, and a generated
+  test compares what sites get with and without rounding.
+- That a delivery or a stock fill that's sent again within a day counts once, through crashes, lost
+  replies and races.
+- What's listed as waiting, and when a site may ask again.
+- Who may see and do what, both between regions and within one. Two servers that differ in one
+  district's records give another district the same replies, apart from the ids of new records.
+- Real size. Scripts race two real copies, and run the largest request, whose delivery takes about
+  three seconds on an idle server.
