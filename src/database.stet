@@ -207,28 +207,34 @@ pub Migrations is db.Schema {
     //
     // This isn't one of db_rules, because no one key ties these tables together, and every write
     // to any of them would then have to take turns. It fails with the same code as those do.
+    //
+    // Postgres keeps the plans that it made while the tables were small, and runs them for each of
+    // 20,000 rows. So scans are off, and each lookup is worded so that only one index fits it.
     db.step(
       "handover_follows_the_links",
       """
-        create function check_handover() returns trigger language plpgsql as $$
+        create function check_handover() returns trigger language plpgsql
+        set enable_seqscan = off as $$
+        declare
+          holder_id bigint;
         begin
-          perform from request holder
-          where holder.office_id = new.office_id
-            and holder.id = coalesce(
-              (select need.request_id from need
-               where need.id = new.need_id and need.site_id = new.to_id
-                 and need.unmet = new.still_unmet and not need.is_withdrawn),
-              (select part.parent_id from request part
-               where part.id = new.part_id and part.office_id = new.to_id
-                 and part.unmet = new.still_unmet))
-            and (exists (select 1 from handover above
-                         where above.part_id = holder.id and above.shipment_id = new.shipment_id)
-              or exists (select 1 from shipment
-                         where shipment.id = new.shipment_id and shipment.request_id = holder.id));
-          if not found then
-            raise using errcode = '23R01', constraint = 'handover_follows_the_links';
+          if new.need_id is not null then
+            select case when site_id = new.to_id and unmet = new.still_unmet and not is_withdrawn
+              then request_id end into holder_id from need where id = new.need_id;
+          else
+            select case when office_id = new.to_id and unmet = new.still_unmet
+              then parent_id end into holder_id from request where id = new.part_id;
           end if;
-          return null;
+
+          if (select office_id from request where id = holder_id) = new.office_id
+            and (exists (select 1 from handover where (part_id, shipment_id)
+                         between (holder_id, new.shipment_id) and (holder_id, new.shipment_id))
+              or (select request_id from shipment where id = new.shipment_id) = holder_id)
+          then
+            return null;
+          end if;
+
+          raise using errcode = '23R01', constraint = 'handover_follows_the_links';
         end $$;
         create constraint trigger handover_follows_the_links after insert on handover
           deferrable initially deferred for each row execute function check_handover()

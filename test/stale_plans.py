@@ -1,0 +1,48 @@
+#!/usr/bin/env python3
+"""The largest delivery comes after Postgres has planned its checks for a handful of handovers."""
+import os
+import pathlib
+import shutil
+import subprocess
+import sys
+import time
+
+from service import ADMIN, add_place, post, running
+
+if not shutil.which("psql"):
+    pathlib.Path(os.environ["SKIP_FILE"]).write_text("it needs psql")
+    sys.exit()
+
+
+def sql(statement):
+    command = ["psql", os.environ["DATABASE_URL"], "-qAtc", statement]
+    return subprocess.run(command, check=True, stdout=subprocess.PIPE, text=True).stdout.split()
+
+
+def add_district(region_id, item_id, size):
+    """Returns the id of its request. The needs are inserted directly, since that's much quicker."""
+    district_id, district = add_place("district", "office", region_id)
+    site_id, _ = add_place("site", "site", district_id)
+    need_ids = sql(f"""
+        insert into need (site_id, item_id, urgency, quantity)
+        select {site_id}, {item_id}, 'urgent', 1000 from generate_series(1, {size}) returning id""")
+    return post(district, "/requests", item_id=item_id, need_ids=list(map(int, need_ids)))["id"]
+
+
+with running():
+    item_id = post(ADMIN, "/items", name="blanket", carton_size=12)["id"]
+    region_id, region = add_place("region", "office")
+    small, large = [
+        post(region, "/requests", item_id=item_id,
+             request_ids=[add_district(region_id, item_id, size) for size in sizes])["id"]
+        for sizes in ([2], [1999] * 10)]
+
+    for turn in range(25):
+        if turn == 5:
+            sql("vacuum analyze place, need, request, line, shipment, distribution_list, handover")
+        post(region, f"/requests/{small}/deliveries", quantity=20)
+
+    # A check that reads the whole table for each row takes minutes, and the request gets a 503.
+    start = time.monotonic()
+    assert post(region, f"/requests/{large}/deliveries", quantity=10**6)["distributed"] == 10**6
+    print(f"the delivery: {time.monotonic() - start:.2f} s")
