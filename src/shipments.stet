@@ -127,19 +127,25 @@ fn save_lists(edit tx: Tx, office: Office, shipment: Shipment, allotted: Allotme
   )
 }
 
+// The amounts are sent in an array, where `width_bucket` finds each row's by a binary search of the
+// ids. Reading them back from the handovers can take minutes, if Postgres takes that table for
+// small.
 fn count_as_received(edit tx: Tx, office: Office, shipment: Shipment, allotted: Allotment) {
-  given = allotted.handovers.filter(handover => handover.units > 0)
+  given = allotted.handovers.filter(one => one.units > 0)
+  to_sites = given.filter_map(one => (try one.need_id, one.units)).sorted()
+  (need_ids, received) = (to_sites.map(pair => pair.0), to_sites.map(pair => pair.1))
   tx.execute("""
-    update {office.needs_under()} set received = received + (
-      select handover.units from {office.handovers_under()}
-      where handover.need_id = need.id and handover.shipment_id = {shipment.id})
-    where id = any({given.filter_map(handover => handover.need_id)})
+    update {office.needs_under()}
+    set received = received + ({received}::bigint[])[width_bucket(id, {need_ids}::bigint[])]
+    where id = any({need_ids})
     """)
+
+  to_offices = given.filter_map(one => (try one.part_id, one.still_unmet)).sorted()
+  (part_ids, unmet) = (to_offices.map(pair => pair.0), to_offices.map(pair => pair.1))
   tx.execute("""
-    update {office.requests_under()} set unmet = (
-      select handover.still_unmet from {office.handovers_under()}
-      where handover.part_id = request.id and handover.shipment_id = {shipment.id})
-    where id = any({given.filter_map(handover => handover.part_id)})
+    update {office.requests_under()}
+    set unmet = ({unmet}::bigint[])[width_bucket(id, {part_ids}::bigint[])]
+    where id = any({part_ids})
     """)
   tx.must_change("""
     update {office.own_requests()} set unmet = unmet - {shipment.distributed}

@@ -1,5 +1,5 @@
 #!/usr/bin/env python3
-"""The largest delivery comes after Postgres has planned its checks for a handful of handovers."""
+"""The largest delivery comes after Postgres has made its plans for a handful of handovers."""
 import os
 import pathlib
 import shutil
@@ -32,17 +32,17 @@ def add_district(region_id, item_id, size):
 with running():
     item_id = post(ADMIN, "/items", name="blanket", carton_size=12)["id"]
     region_id, region = add_place("region", "office")
-    small, large = [
-        post(region, "/requests", item_id=item_id,
-             request_ids=[add_district(region_id, item_id, size) for size in sizes])["id"]
-        for sizes in ([2], [1999] * 10)]
-
+    parts = [add_district(region_id, item_id, 1999) for _ in range(10)]
+    small = post(region, "/requests", item_id=item_id,
+                 request_ids=[add_district(region_id, item_id, 2)])["id"]
     for turn in range(25):
         if turn == 5:
             sql("vacuum analyze place, need, request, line, shipment, distribution_list, handover")
         post(region, f"/requests/{small}/deliveries", quantity=20)
 
-    # A check that reads the whole table for each row takes minutes, and the request gets a 503.
-    start = time.monotonic()
-    assert post(region, f"/requests/{large}/deliveries", quantity=10**6)["distributed"] == 10**6
-    print(f"the delivery: {time.monotonic() - start:.2f} s")
+    # A statement that reads every handover for each row takes minutes, and the request gets a 503.
+    large = post(region, "/requests", item_id=item_id, request_ids=parts)["id"]
+    for _ in range(2):
+        start = time.monotonic()
+        assert post(region, f"/requests/{large}/deliveries", quantity=10**6)["distributed"] == 10**6
+        print(f"a delivery: {time.monotonic() - start:.2f} s")
