@@ -115,4 +115,4 @@ whose request wasn't read, cause a panic, and then nothing is saved.
 - Who may see and do what, both between regions and within one. Two servers that differ in one
   district's records give another district the same replies, apart from the ids of new records.
 - Real size. Scripts race two real copies, and run the largest request, whose delivery takes about
-  three seconds on an idle server.
+  three seconds on an idle server, even if Postgres made its plans while the tables were small.
