@@ -3,7 +3,10 @@ import contextlib
 import http.client
 import json
 import os
+import pathlib
+import shutil
 import subprocess
+import sys
 import time
 import uuid
 
@@ -73,3 +76,14 @@ def add_place(name, kind, office_id=None):
     """Returns its id and its token."""
     place = post(ADMIN, "/places", name=name, kind=kind, office_id=office_id)
     return place["id"], post(ADMIN, f"/places/{place['id']}/token")["token"]
+
+
+def skip_without_psql():
+    if not shutil.which("psql"):
+        pathlib.Path(os.environ["SKIP_FILE"]).write_text("it needs psql")
+        sys.exit()
+
+
+def sql(statement):
+    command = ["psql", os.environ["DATABASE_URL"], "-qAtc", statement]
+    return subprocess.run(command, check=True, stdout=subprocess.PIPE, text=True).stdout.split()

@@ -1,22 +1,10 @@
 #!/usr/bin/env python3
 """The largest delivery comes after Postgres has made its plans for a handful of handovers."""
-import os
-import pathlib
-import shutil
-import subprocess
-import sys
 import time
 
-from service import ADMIN, add_place, post, running
+from service import ADMIN, add_place, post, running, skip_without_psql, sql
 
-if not shutil.which("psql"):
-    pathlib.Path(os.environ["SKIP_FILE"]).write_text("it needs psql")
-    sys.exit()
-
-
-def sql(statement):
-    command = ["psql", os.environ["DATABASE_URL"], "-qAtc", statement]
-    return subprocess.run(command, check=True, stdout=subprocess.PIPE, text=True).stdout.split()
+skip_without_psql()
 
 
 def add_district(region_id, item_id, size):
