@@ -1,0 +1,122 @@
+// Sends every pair of writes at once. Neither may cost the other its work, since one that takes
+// seconds would then never finish on a busy server.
+import json { Json }
+import keys
+import tasks
+import server/scenarios { Reply }
+import server/test_db
+import ./scene { Combining, Party, World, create_item, create_site, create_world, with_server }
+
+with scenarios
+with Keys, keys.KeyChecks = scene.test_keys()
+
+type Write =
+  | ask
+  | combine_need
+  | combine_request
+  | deliver_to_region
+  | deliver_to_south
+  | fill_region
+  | fill_north
+  | fill_south
+  | withdraw_held
+  | withdraw_waiting
+  | close_region
+  | close_north
+  | close_south
+
+// The records of an item of its own. The region's request holds one from each district. The south
+// has another that isn't passed up, the gym has a need that isn't combined, and the clinic has
+// none.
+data Stage {
+  world: World,
+  clinic: Party,
+  item_id: Int,
+  held_need: Int,
+  waiting_need: Int,
+  north: Int,
+  south: Int,
+  waiting_request: Int,
+  region: Int,
+}
+
+fn Stage.new(world: World, clinic: Party, name: Str) -> Stage {
+  item_id = create_item(name, 12).int_at("id")
+  (held_need, waiting_need) = (world.school.ask(item_id, 40), world.gym.ask(item_id, 7))
+  north = world.north.combine(Combining { item_id, need_ids: [held_need] }).int_at("id")
+  [south, waiting_request] = [35, 50].map(quantity => {
+    need_ids: List<Int> = [world.hall.ask(item_id, quantity)]
+    world.south.combine(Combining { item_id, need_ids }).int_at("id")
+  }) else panic("there are two")
+
+  region = world.region.combine(Combining { item_id, request_ids: [north, south] }).int_at("id")
+  Stage { world, clinic, item_id, held_need, waiting_need, north, south, waiting_request, region }
+}
+
+fn Stage.send(self, write: Write) -> Reply {
+  Stage { world, item_id, .. } = self
+  match write {
+    :ask => {
+      need = json.object().put("item_id", item_id).put("quantity", 5).put("urgency", "urgent")
+      @clinic.client.post("/needs", need.finish())
+    }
+    :combine_need => world.north.combine(Combining { item_id, need_ids: [@waiting_need] })
+    :combine_request => {
+      world.region.combine(Combining { item_id, request_ids: [@waiting_request], from_stock: 25 })
+    }
+    :deliver_to_region => world.region.deliver(@region, 50)
+    :deliver_to_south => world.south.deliver(@waiting_request, 30)
+    :fill_region => world.region.fill(@region, 40)
+    :fill_north => world.north.fill(@north, 30)
+    :fill_south => world.south.fill(@south, 10)
+    :withdraw_held => world.school.withdraw(@held_need)
+    :withdraw_waiting => world.gym.withdraw(@waiting_need)
+    :close_region => world.region.close(@region)
+    :close_north => world.north.close(@north)
+    :close_south => world.south.close(@waiting_request)
+  }
+}
+
+data NeedView is Json { quantity: Int, received: Int, unmet: Int }
+data RequestView is Json { office_id: Int, combined: Int, status: Text, unmet: Int }
+
+// What came of two writes, apart from the ids of new records.
+data Outcome { statuses: List<Int>, needs: List<NeedView>, requests: List<RequestView> }
+
+fn Stage.outcome(self, replies: [Reply]) -> Outcome {
+  needs = @world.region.get("/needs?item_id={@item_id}").json_at("items")
+  requests = @world.region.get("/requests?item_id={@item_id}").json_at("items")
+  Outcome {
+    statuses: replies.map(reply => reply.status()),
+    needs: json.decode<List<NeedView>>(needs),
+    requests: json.decode<List<RequestView>>(requests).sorted_by(request => request.office_id),
+  }
+}
+
+// A write that's rolled back and run again leaves a gap in the ids of what it adds.
+fn has_lost_work() -> Bool {
+  gaps = test_db.rows("""
+    select 1 from need having max(id) <> count(*)
+    union select 1 from request having max(id) <> count(*)
+    union select 1 from shipment having max(id) <> count(*)
+    """)
+  not gaps.is_empty()
+}
+
+test "two writes at once end as they would one after the other, and neither is run again" {
+  set_time_limit(5m)
+  first = each(Write.all)
+  with_server(() => {
+    world = create_world()
+    clinic = create_site("clinic", world.north)
+    for second in Write.all[Int(first)..] {
+      [at_once, forward, backward] =
+        List.filled_by(3, n => Stage(world, clinic, "{second} {n}")) else panic("there are three")
+
+      raced = at_once.outcome(tasks.map([first, second], write => at_once.send(write)))
+      expect not has_lost_work()
+      expect raced == forward.outcome([forward.send(first), forward.send(second)])
+        or raced == backward.outcome([backward.send(second), backward.send(first)].reversed())
+    }
+  })
+}
