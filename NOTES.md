@@ -44,5 +44,7 @@
 - Units count as received once they're on a list, and a shipment can't be undone.
 - A distribution list has an entry for each need or request that was short, even if it gets nothing.
   An office whose sites lacked nothing gets no list, unless it recorded the shipment.
+- While a place's write is being saved, those over it and under it wait to write about the same item.
+  For the largest shipment that's a few seconds.
 - A need is for at most 10^9 units, a carton 10^6 and a shipment 10^14. A request has at most 2,000
   lines of its own, and 20,000 with those under it (409 `too_many_lines`).

@@ -114,5 +114,7 @@ whose request wasn't read, cause a panic, and then nothing is saved.
 - What's listed as waiting, and when a site may ask again.
 - Who may see and do what, both between regions and within one. Two servers that differ in one
   district's records give another district the same replies, apart from the ids of new records.
+- That two writes at once end as they would one after the other, and that neither has to start
+  again. Each pair of kinds is tried.
 - Real size. Scripts race two real copies, and run the largest request, whose delivery takes about
-  three seconds on an idle server, even if Postgres made its plans while the tables were small.
+  four seconds, even while other offices work or if Postgres made its plans for small tables.

@@ -5,6 +5,7 @@ import error
 import keys
 import sql { Row }
 import server/auth
+import server/db { Tx }
 import server/http { SignedIn, Staff }
 import server/row_ids
 import server/tables
@@ -71,6 +72,54 @@ pub Office is verbs.Caller<Text> {
   }
 }
 
+// ## Turns
+
+// A place changes one item's records in its turn, which lasts until the commit. No place over it or
+// under it has a turn for that item meanwhile, so what a handler has checked stays true. Places
+// beside it may, but all that they share is the `unmet` of the requests above, which they only
+// subtract from.
+//
+// Only a turn gives the rows that a site or an office writes. Take one in each transaction, and use
+// it for that item alone.
+pub check SiteTurn { pub readonly site_id: Int }
+pub check OfficeTurn { pub readonly office_id: Int }
+
+pub fn Site.turn_for_item(self, edit tx: Tx, item_id: Int) -> SiteTurn {
+  wait_for_turn(edit tx, @id, item_id)
+  SiteTurn { site_id: @id }
+}
+
+// It fails with 404 unless the need is the site's own.
+pub fn Site.turn_for_need(self, edit tx: Tx, id: Int) -> SiteTurn {
+  item_id = tx.one<Int>("select item_id from {Needs.rows()} where id = {id} and site_id = {@id}")
+  @turn_for_item(edit tx, error.found(item_id))
+}
+
+pub fn Office.turn_for_item(self, edit tx: Tx, item_id: Int) -> OfficeTurn {
+  wait_for_turn(edit tx, @id, item_id)
+  OfficeTurn { office_id: @id }
+}
+
+// It fails with 404 unless the request is the office's own.
+pub fn Office.turn_for_request(self, edit tx: Tx, id: Int) -> OfficeTurn {
+  item_id =
+    tx.one<Int>("select item_id from {Requests.rows()} where id = {id} and office_id = {@id}")
+  @turn_for_item(edit tx, error.found(item_id))
+}
+
+// Takes a shared lock for each office over the place, and then the place's own outright. Going from
+// the top down rules out a deadlock, and Postgres grants each lock in the order it was asked for.
+fn wait_for_turn(edit tx: Tx, place: Int, item_id: Int) {
+  tx.execute("""
+    select case when step.id = place.id
+      then pg_advisory_xact_lock(turn.key) else pg_advisory_xact_lock_shared(turn.key) end
+    from {Places.rows()},
+      unnest(place.above || place.id) with ordinality step (id, depth),
+      lateral (select hashtextextended(current_schema() || ' ' || step.id, {item_id}) as key) turn
+    where place.id = {place} order by step.depth
+    """)
+}
+
 // ## Places
 
 pub type Places {}
@@ -123,16 +172,16 @@ Needs is tables.Shared {
   fixed = ["site_id", "item_id", "urgency", "quantity"]
 }
 
-pub fn Site.needs(self) -> sql.Writable<Needs, sql.Everyone> {
-  Needs.rows().where("site_id = {@id}")
+pub fn SiteTurn.needs(self) -> sql.Writable<Needs, sql.Everyone> {
+  Needs.rows().where("site_id = {@site_id}")
 }
 
 pub fn Viewer.needs(self) -> sql.Rows<Needs> {
   Needs.rows().where("site_id in (select place.id from {@places()})").read_only()
 }
 
-pub fn Office.needs_under(self) -> sql.Writable<Needs, sql.Everyone> {
-  Needs.rows().where("site_id in (select place.id from {places_from(@id)})")
+pub fn OfficeTurn.needs_under(self) -> sql.Writable<Needs, sql.Everyone> {
+  Needs.rows().where("site_id in (select place.id from {places_from(@office_id)})")
 }
 
 // ## Combined requests
@@ -144,13 +193,13 @@ Requests is tables.Shared {
   fixed = ["office_id", "item_id", "asked"]
 }
 
-pub fn Office.own_requests(self) -> sql.Writable<Requests, sql.Everyone> {
-  Requests.rows().where("office_id = {@id}")
+pub fn OfficeTurn.own_requests(self) -> sql.Writable<Requests, sql.Everyone> {
+  Requests.rows().where("office_id = {@office_id}")
 }
 
 // Its own, and those of the offices under it.
-pub fn Office.requests_under(self) -> sql.Writable<Requests, sql.Everyone> {
-  Requests.rows().where("office_id in (select place.id from {places_from(@id)})")
+pub fn OfficeTurn.requests_under(self) -> sql.Writable<Requests, sql.Everyone> {
+  Requests.rows().where("office_id in (select place.id from {places_from(@office_id)})")
 }
 
 // The requests that may hold one of a place's. It can't see them, but when it needs less, so do
@@ -161,9 +210,13 @@ fn requests_over(place: Int) -> sql.Writable<Requests, sql.Everyone> {
   )
 }
 
-pub fn Site.requests_over(self) -> sql.Writable<Requests, sql.Everyone> { requests_over(@id) }
+pub fn SiteTurn.requests_over(self) -> sql.Writable<Requests, sql.Everyone> {
+  requests_over(@site_id)
+}
 
-pub fn Office.requests_over(self) -> sql.Writable<Requests, sql.Everyone> { requests_over(@id) }
+pub fn OfficeTurn.requests_over(self) -> sql.Writable<Requests, sql.Everyone> {
+  requests_over(@office_id)
+}
 
 pub fn Viewer.requests(self) -> sql.Rows<Requests> {
   Requests.rows().where("office_id in (select place.id from {@places()})").read_only()
@@ -172,7 +225,7 @@ pub fn Viewer.requests(self) -> sql.Rows<Requests> {
 pub type Lines {}
 Lines is tables.Shared { name = "line" }
 
-pub fn Office.lines(self) -> sql.Writable<Lines, sql.Everyone> {
+pub fn OfficeTurn.lines(self) -> sql.Writable<Lines, sql.Everyone> {
   Lines.rows().where("request_id in (select request.id from {@own_requests()})")
 }
 
@@ -185,8 +238,8 @@ pub fn Viewer.lines(self) -> sql.Rows<Lines> {
 pub type Shipments {}
 Shipments is tables.Shared { name = "shipment" }
 
-pub fn Office.shipments(self) -> sql.Writable<Shipments, sql.Everyone> {
-  Shipments.rows().where("office_id = {@id}")
+pub fn OfficeTurn.shipments(self) -> sql.Writable<Shipments, sql.Everyone> {
+  Shipments.rows().where("office_id = {@office_id}")
 }
 
 pub fn Viewer.shipments(self) -> sql.Rows<Shipments> {
@@ -196,8 +249,8 @@ pub fn Viewer.shipments(self) -> sql.Rows<Shipments> {
 pub type Lists {}
 Lists is tables.Shared { name = "distribution_list" }
 
-pub fn Office.lists_under(self) -> sql.Writable<Lists, sql.Everyone> {
-  Lists.rows().where("office_id in (select place.id from {places_from(@id)})")
+pub fn OfficeTurn.lists_under(self) -> sql.Writable<Lists, sql.Everyone> {
+  Lists.rows().where("office_id in (select place.id from {places_from(@office_id)})")
 }
 
 pub fn Viewer.lists(self) -> sql.Rows<Lists> {
@@ -207,8 +260,8 @@ pub fn Viewer.lists(self) -> sql.Rows<Lists> {
 pub type Handovers {}
 Handovers is tables.Shared { name = "handover" }
 
-pub fn Office.handovers_under(self) -> sql.Writable<Handovers, sql.Everyone> {
-  Handovers.rows().where("office_id in (select place.id from {places_from(@id)})")
+pub fn OfficeTurn.handovers_under(self) -> sql.Writable<Handovers, sql.Everyone> {
+  Handovers.rows().where("office_id in (select place.id from {places_from(@office_id)})")
 }
 
 pub fn Viewer.handovers(self) -> sql.Rows<Handovers> {

@@ -6,7 +6,7 @@ import server/db { Tx }
 import server/http { Created }
 import server/row
 import server/verbs { Verbs }
-import ./access { Office }
+import ./access { Office, OfficeTurn }
 import ./cartons
 import ./items
 import ./needs { Need }
@@ -69,7 +69,8 @@ data NewLine is Row { request_id: Int, place_id: Int, need_id: Int?, part_id: In
 
 fn combine(office: Office, edit tx: Tx, new: NewRequest) -> Created<Request> {
   item = items.named(edit tx, new.item_id)
-  members = find_members(edit tx, office, new)
+  turn = office.turn_for_item(edit tx, new.item_id)
+  members = find_members(edit tx, turn, new)
   for member in members { check_member(member, new.item_id) }
   lines_in_all = members.sum(member => 1 + member.lines_under)
   if lines_in_all > max_lines_in_all {
@@ -82,30 +83,30 @@ fn combine(office: Office, edit tx: Tx, new: NewRequest) -> Created<Request> {
   carton_size = new.carton_size else item.carton_size
   order = cartons.order(combined, unmet, new.from_stock, carton_size)
   request = row.required(tx.execute_one<Request>("""
-    insert into {office.own_requests()}
+    insert into {turn.own_requests()}
       (office_id, item_id, combined, from_stock, carton_size, asked, rounding, unmet, lines_in_all)
-    values ({office.id}, {new.item_id}, {combined}, {new.from_stock}, {carton_size},
+    values ({turn.office_id}, {new.item_id}, {combined}, {new.from_stock}, {carton_size},
       {order.asked}, {order.rounding}, {unmet}, {lines_in_all})
     returning *
     """))
 
-  hold(edit tx, office, request.id, members)
+  hold(edit tx, turn, request.id, members)
   if new.from_stock == 0 { return Created(request) }
 
-  _ = shipments.share_down(edit tx, office, request, :stock, new.from_stock)
-  Created(row.required(tx.find<Request>(office.own_requests(), request.id)))
+  _ = shipments.share_down(edit tx, turn, request, :stock, new.from_stock)
+  Created(row.required(tx.find<Request>(turn.own_requests(), request.id)))
 }
 
-fn find_members(edit tx: Tx, office: Office, new: NewRequest) -> List<Member> {
+fn find_members(edit tx: Tx, turn: OfficeTurn, new: NewRequest) -> List<Member> {
   named = new.need_ids.size + new.request_ids.size
   error.check(1 <= named <= max_lines, "Name 1 to 2,000 needs and requests.")
-  askers = access.askers_of(office.id)
+  askers = access.askers_of(turn.office_id)
   found_needs = tx.all<Need>("""
-    select * from {office.needs_under()}
+    select * from {turn.needs_under()}
     where id = any({new.need_ids}) and site_id in (select place.id from {askers}) order by id
     """)
   found_parts = tx.all<Request>("""
-    select * from {office.requests_under()}
+    select * from {turn.requests_under()}
     where id = any({new.request_ids}) and office_id in (select place.id from {askers}) order by id
     """)
   error.check(
@@ -127,14 +128,12 @@ fn check_member(member: Member, item_id: Int) {
   }
 }
 
-fn hold(edit tx: Tx, office: Office, request_id: Int, members: [Member]) {
+fn hold(edit tx: Tx, turn: OfficeTurn, request_id: Int, members: [Member]) {
   need_ids = members.filter_map(member => member.need_id)
   part_ids = members.filter_map(member => member.part_id)
+  tx.execute("update {turn.needs_under()} set request_id = {request_id} where id = any({need_ids})")
   tx.execute(
-    "update {office.needs_under()} set request_id = {request_id} where id = any({need_ids})"
-  )
-  tx.execute(
-    "update {office.requests_under()} set parent_id = {request_id} where id = any({part_ids})"
+    "update {turn.requests_under()} set parent_id = {request_id} where id = any({part_ids})"
   )
   lines = members.map(member => NewLine {
     request_id,
@@ -144,5 +143,5 @@ fn hold(edit tx: Tx, office: Office, request_id: Int, members: [Member]) {
     quantity: member.outstanding(),
   })
 
-  _ = tx.insert_all(office.lines(), lines)
+  _ = tx.insert_all(turn.lines(), lines)
 }

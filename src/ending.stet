@@ -15,7 +15,8 @@ pub fn add_routes(edit router: http.Router<Text>) {
 
 // The office expects no more deliveries, so what the request held may be combined again.
 fn close(office: Office, edit tx: Tx, id: Int) -> Request {
-  request = requests.find_unclosed(edit tx, office, id)
+  turn = office.turn_for_request(edit tx, id)
+  request = requests.find_unclosed(edit tx, turn, id)
 
   // Its needs would still be on order above, and could then be requested a second time.
   if request.parent_id is not none {
@@ -25,22 +26,23 @@ fn close(office: Office, edit tx: Tx, id: Int) -> Request {
     )
   }
 
-  tx.execute("update {office.needs_under()} set request_id = null where request_id = {id}")
-  tx.execute("update {office.requests_under()} set parent_id = null where parent_id = {id}")
+  tx.execute("update {turn.needs_under()} set request_id = null where request_id = {id}")
+  tx.execute("update {turn.requests_under()} set parent_id = null where parent_id = {id}")
   row.required(
     tx.execute_one<Request>(
-      "update {office.own_requests()} set is_closed = true where id = {id} returning *"
+      "update {turn.own_requests()} set is_closed = true where id = {id} returning *"
     )
   )
 }
 
 // The site needs no more of it, and keeps what it has received.
 fn withdraw(site: Site, edit tx: Tx, id: Int) -> Need {
-  need = error.found(tx.find<Need>(site.needs(), id))
-  requests.reduce_unmet(edit tx, site.requests_over(), need.request_id, need.unmet)
+  turn = site.turn_for_need(edit tx, id)
+  need = row.required(tx.find<Need>(turn.needs(), id))
+  requests.reduce_unmet(edit tx, turn.requests_over(), need.request_id, need.unmet)
   row.required(
     tx.execute_one<Need>(
-      "update {site.needs()} set is_withdrawn = true where id = {id} returning *"
+      "update {turn.needs()} set is_withdrawn = true where id = {id} returning *"
     )
   )
 }

@@ -6,7 +6,7 @@ import server/db { Page, Tx }
 import server/http { Created }
 import server/row
 import server/verbs { Verbs }
-import ./access { Site, Viewer }
+import ./access { Site, SiteTurn, Viewer }
 import ./items
 import ./units { Paging, Quantity, Units, Urgency }
 
@@ -40,7 +40,8 @@ data NewNeed is Json {
 // A site that was sent too little is tempted to ask again, so it has to say that it means more.
 fn add_need(site: Site, edit tx: Tx, new: NewNeed) -> Created<Need> {
   _ = items.named(edit tx, new.item_id)
-  if not new.is_additional and is_waiting_for(edit tx, site, new.item_id) {
+  turn = site.turn_for_item(edit tx, new.item_id)
+  if not new.is_additional and is_waiting_for(edit tx, turn, new.item_id) {
     fail error.conflict(
       "An earlier need for that item is still open. Set is_additional if this is on top of it.",
       code: "already_asked",
@@ -48,14 +49,14 @@ fn add_need(site: Site, edit tx: Tx, new: NewNeed) -> Created<Need> {
   }
 
   Created(row.required(tx.execute_one<Need>("""
-    insert into {site.needs()} (site_id, item_id, urgency, quantity)
-    values ({site.id}, {new.item_id}, {new.urgency}, {new.quantity})
+    insert into {turn.needs()} (site_id, item_id, urgency, quantity)
+    values ({turn.site_id}, {new.item_id}, {new.urgency}, {new.quantity})
     returning *
     """)))
 }
 
-fn is_waiting_for(edit tx: Tx, site: Site, item_id: Int) -> Bool {
-  tx.one<Int>("select id from {site.needs()} where item_id = {item_id} and unmet > 0 limit 1")
+fn is_waiting_for(edit tx: Tx, turn: SiteTurn, item_id: Int) -> Bool {
+  tx.one<Int>("select id from {turn.needs()} where item_id = {item_id} and unmet > 0 limit 1")
     is not none
 }
 

@@ -7,7 +7,7 @@ import server/db { Page, Tx }
 import server/http
 import server/row
 import server/verbs { Verbs }
-import ./access { Office, Requests, Viewer }
+import ./access { OfficeTurn, Requests, Viewer }
 import ./needs { Need }
 import ./units { CartonSize, Paging, Total }
 
@@ -40,8 +40,8 @@ pub data Request is Row {
 pub Request is Json { writes_null = true }
 
 // One of the office's own requests that it hasn't closed.
-pub fn find_unclosed(edit tx: Tx, office: Office, id: Int) -> Request {
-  request = error.found(tx.find<Request>(office.own_requests(), id))
+pub fn find_unclosed(edit tx: Tx, turn: OfficeTurn, id: Int) -> Request {
+  request = error.found(tx.find<Request>(turn.own_requests(), id))
   if request.status == :closed {
     fail error.conflict("That request is closed.", code: "closed")
   }

@@ -7,7 +7,7 @@ import server/db { Page, Tx }
 import server/http { Created }
 import server/row
 import server/verbs { Verbs }
-import ./access { Office, Viewer }
+import ./access { Office, OfficeTurn, Viewer }
 import ./allotment { Allotment }
 import ./handovers { Handover }
 import ./needs { Need }
@@ -50,7 +50,8 @@ pub type Amount = Total where it > 0
 data Goods is Json { quantity: Amount }
 
 fn deliver(office: Office, edit tx: Tx, id: Int, goods: Goods) -> Created<Shipment> {
-  request = requests.find_unclosed(edit tx, office, id)
+  turn = office.turn_for_request(edit tx, id)
+  request = requests.find_unclosed(edit tx, turn, id)
 
   // What comes down from the office above was counted when it arrived there.
   if request.parent_id is not none {
@@ -60,13 +61,14 @@ fn deliver(office: Office, edit tx: Tx, id: Int, goods: Goods) -> Created<Shipme
     )
   }
 
-  Created(share_down(edit tx, office, request, :delivery, goods.quantity))
+  Created(share_down(edit tx, turn, request, :delivery, goods.quantity))
 }
 
 fn fill_from_stock(office: Office, edit tx: Tx, id: Int, goods: Goods) -> Created<Shipment> {
-  request = requests.find_unclosed(edit tx, office, id)
+  turn = office.turn_for_request(edit tx, id)
+  request = requests.find_unclosed(edit tx, turn, id)
   check_stock_is_needed(goods.quantity, request.unmet)
-  Created(share_down(edit tx, office, request, :stock, goods.quantity))
+  Created(share_down(edit tx, turn, request, :stock, goods.quantity))
 }
 
 // An office chooses how much of its stock to use, so unlike a delivery, none is left over.
@@ -80,39 +82,39 @@ pub fn check_stock_is_needed(quantity: Total, unmet: Total) {
 
 pub fn share_down(
   edit tx: Tx,
-  office: Office,
+  turn: OfficeTurn,
   top: Request,
   source: Source,
   quantity: Amount,
 ) -> Shipment {
-  holder_ids = requests.ids_from(edit tx, office.requests_under().read_only(), top.id)
+  holder_ids = requests.ids_from(edit tx, turn.requests_under().read_only(), top.id)
   parts = tx.all<Request>(
-    "select * from {office.requests_under()} where parent_id = any({holder_ids}) order by id"
+    "select * from {turn.requests_under()} where parent_id = any({holder_ids}) order by id"
   )
   short = tx.all<Need>("""
-    select * from {office.needs_under()} where request_id = any({holder_ids}) and unmet > 0
+    select * from {turn.needs_under()} where request_id = any({holder_ids}) and unmet > 0
     order by id
     """)
 
   allotted = allotment.allot(quantity, top, parts, short)
   shipment = row.required(tx.execute_one<Shipment>("""
-    insert into {office.shipments()}
+    insert into {turn.shipments()}
       (request_id, office_id, item_id, source, quantity, distributed, left_over)
-    values ({top.id}, {office.id}, {top.item_id}, {source}, {quantity}, {allotted.distributed},
+    values ({top.id}, {turn.office_id}, {top.item_id}, {source}, {quantity}, {allotted.distributed},
       {allotted.left_over})
     returning *
     """))
 
-  save_lists(edit tx, office, shipment, allotted)
-  count_as_received(edit tx, office, shipment, allotted)
-  requests.reduce_unmet(edit tx, office.requests_over(), top.parent_id, shipment.distributed)
+  save_lists(edit tx, turn, shipment, allotted)
+  count_as_received(edit tx, turn, shipment, allotted)
+  requests.reduce_unmet(edit tx, turn.requests_over(), top.parent_id, shipment.distributed)
   shipment
 }
 
 data NewList is Row { shipment_id: Int, office_id: Int, item_id: Int, units: Int }
 data NewHandover is Row { shipment_id: Int, handover: Handover }
 
-fn save_lists(edit tx: Tx, office: Office, shipment: Shipment, allotted: Allotment) {
+fn save_lists(edit tx: Tx, turn: OfficeTurn, shipment: Shipment, allotted: Allotment) {
   lists = allotted.lists.map((office_id, total) => NewList {
     shipment_id: shipment.id,
     office_id,
@@ -120,9 +122,9 @@ fn save_lists(edit tx: Tx, office: Office, shipment: Shipment, allotted: Allotme
     units: total,
   })
 
-  _ = tx.insert_all(office.lists_under(), lists)
+  _ = tx.insert_all(turn.lists_under(), lists)
   _ = tx.insert_all(
-    office.handovers_under(),
+    turn.handovers_under(),
     allotted.handovers.map(handover => NewHandover { shipment_id: shipment.id, handover }),
   )
 }
@@ -130,12 +132,12 @@ fn save_lists(edit tx: Tx, office: Office, shipment: Shipment, allotted: Allotme
 // The amounts are sent in an array, where `width_bucket` finds each row's by a binary search of the
 // ids. Reading them back from the handovers can take minutes, if Postgres takes that table for
 // small.
-fn count_as_received(edit tx: Tx, office: Office, shipment: Shipment, allotted: Allotment) {
+fn count_as_received(edit tx: Tx, turn: OfficeTurn, shipment: Shipment, allotted: Allotment) {
   given = allotted.handovers.filter(one => one.units > 0)
   to_sites = given.filter_map(one => (try one.need_id, one.units)).sorted()
   (need_ids, received) = (to_sites.map(pair => pair.0), to_sites.map(pair => pair.1))
   tx.execute("""
-    update {office.needs_under()}
+    update {turn.needs_under()}
     set received = received + ({received}::bigint[])[width_bucket(id, {need_ids}::bigint[])]
     where id = any({need_ids})
     """)
@@ -143,12 +145,12 @@ fn count_as_received(edit tx: Tx, office: Office, shipment: Shipment, allotted: 
   to_offices = given.filter_map(one => (try one.part_id, one.still_unmet)).sorted()
   (part_ids, unmet) = (to_offices.map(pair => pair.0), to_offices.map(pair => pair.1))
   tx.execute("""
-    update {office.requests_under()}
+    update {turn.requests_under()}
     set unmet = ({unmet}::bigint[])[width_bucket(id, {part_ids}::bigint[])]
     where id = any({part_ids})
     """)
   tx.must_change("""
-    update {office.own_requests()} set unmet = unmet - {shipment.distributed}
+    update {turn.own_requests()} set unmet = unmet - {shipment.distributed}
     where id = {shipment.request_id}
     """)
 }
