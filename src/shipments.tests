@@ -1,6 +1,6 @@
 import keys
 import tasks
-import server/scenarios { wait }
+import server/scenarios { move_clock, wait }
 import ./scene { Combining, column, create_world, refusal, with_server }
 
 with scenarios
@@ -139,6 +139,18 @@ test "a stock fill needs a key, which stands for one shipment of one office for 
     wait(23h)
     expect world.north.fill(chain.north, 10, key: "monday").body == first.body
     expect world.received() == [8, 2, 10]
+  })
+}
+
+test "a delivery that's sent again after a weekend without a connection counts once" {
+  with_server(() => {
+    world = create_world()
+    chain = world.request_blankets()
+    first = world.region.deliver(chain.region, 50, key: "truck 1")
+    move_clock(60h)
+    again = world.region.deliver(chain.region, 50, key: "truck 1")
+    expect world.received() == [20, 5, 25]
+    expect again.body == first.body
   })
 }
 
