@@ -1,7 +1,8 @@
+import json
 import keys
 import tasks
-import server/scenarios { move_clock, wait }
-import ./scene { Combining, column, create_world, refusal, with_server }
+import server/scenarios { Reply, move_clock, wait }
+import ./scene { Combining, Party, column, create_world, refusal, with_server }
 
 with scenarios
 with Keys, keys.KeyChecks = scene.test_keys()
@@ -152,6 +153,45 @@ test "a delivery that's sent again after a weekend without a connection counts o
     expect world.received() == [20, 5, 25]
     expect again.body == first.body
   })
+}
+
+type Way = delivery | stock_fill | while_combining
+type Since = nothing | filled | passed_up | closed
+
+test "however it's recorded, and whatever has happened since, a shipment counts once for good" {
+  (way, since, delay) = (each(Way.all), each(Since.all), each(25h, 1000 * 24h))
+  with_server(() => {
+    world = create_world()
+    need_ids: List<Int> = [world.gym.ask(world.blankets, 10)]
+    if way != :while_combining { _ = world.north.combine(Combining { need_ids }) }
+    first = world.north.record(way, need_ids)
+    meanwhile = match since {
+      :nothing => first
+      :filled => world.north.deliver(1, 7)
+      :passed_up => world.region.combine(Combining { request_ids: [1] })
+      :closed => world.north.close(1)
+    }
+
+    expect first.status() == 201 and meanwhile.status() < 300
+    records = ["/needs", "/requests", "/shipments"]
+    before = records.map(path => world.region.get(path).body)
+    move_clock(delay)
+    again = world.north.record(way, need_ids)
+    expect records.map(path => world.region.get(path).body) == before
+    expect if way == :while_combining { again.status() == 409 } else { again.body == first.body }
+  })
+}
+
+// Records three blankets for request 1, always under the same key.
+fn Party.record(self, way: Way, need_ids: List<Int>) -> Reply {
+  match way {
+    :delivery => @deliver(1, 3, key: "one")
+    :stock_fill => @fill(1, 3, key: "one")
+    :while_combining => {
+      body = json.encode(Combining { need_ids, from_stock: 3 })
+      @client.with_header("idempotency-key", "one").post("/requests", body)
+    }
+  }
 }
 
 test "stock that's used while combining counts once if that's sent again" {
