@@ -66,8 +66,12 @@ get "$north" /distribution-lists/3                # 24 to the school, and 6 to t
 
 A place sees its own records and those of the places under it, and the admin sees all.
 `waiting_at=OFFICE_ID` lists what that office could combine now. A list has up to 200 `items`, and
-its `next` goes in `after`. A delivery or a stock fill needs an `Idempotency-Key` header, and a retry
-has to send the same one, within a day. `GET /healthz` needs no token.
+its `next` goes in `after`. `GET /healthz` needs no token.
+
+A delivery or a stock fill needs an `Idempotency-Key` header. A retry has to send the same one,
+however much later, and the office can't use it for another shipment. The other writes accept a key
+too, and remember it for a day. Send one with `is_additional`, or a retry adds a second need, and
+with `from_stock`, or a retry after the request was closed uses the stock again.
 
 In a request, `combined` is what the office was asked for, and `asked` is what it ordered.
 `rounding` is the part of that order which no site needed, and `unmet` is what the sites need now.
@@ -101,6 +105,7 @@ whose request wasn't read, cause a panic, and then nothing is saved.
   from the office that holds it to the place that asked, and can't be updated afterward.
 - A new shipment is for its office's own request, which isn't closed. Something is left over only
   from a delivery, and only if the request is filled.
+- An office has only one shipment under each key.
 - A need or a request is directly in only one request that isn't closed, and such a request's `unmet`
   is the sum of theirs.
 
@@ -109,8 +114,8 @@ whose request wasn't read, cause a panic, and then nothing is saved.
   order of the shares depends on. It's compared with a plain model, on three levels of offices and
   two items, down to each entry of each list. Fixed examples go five levels deep, and a generated
   test compares what sites get with and without rounding.
-- That a delivery or a stock fill that's sent again within a day counts once, through crashes, lost
-  replies and races.
+- That a delivery or a stock fill that's sent again counts once, through crashes, lost replies and
+  races, or years later.
 - What's listed as waiting, and when a site may ask again.
 - Who may see and do what, both between regions and within one. Two servers that differ in one
   district's records give another district the same replies, apart from the ids of new records.

@@ -67,7 +67,7 @@ fn Member.outstanding(self) -> Int { @unmet + @rounding }
 
 data NewLine is Row { request_id: Int, place_id: Int, need_id: Int?, part_id: Int?, quantity: Int }
 
-fn combine(office: Office, edit tx: Tx, new: NewRequest) -> Created<Request> {
+fn combine(office: Office, edit tx: Tx, key: shipments.Key, new: NewRequest) -> Created<Request> {
   item = items.named(edit tx, new.item_id)
   turn = office.turn_for_item(edit tx, new.item_id)
   members = find_members(edit tx, turn, new)
@@ -93,7 +93,7 @@ fn combine(office: Office, edit tx: Tx, new: NewRequest) -> Created<Request> {
   hold(edit tx, turn, request.id, members)
   if new.from_stock == 0 { return Created(request) }
 
-  _ = shipments.share_down(edit tx, turn, request, :stock, new.from_stock)
+  _ = shipments.share_down(edit tx, turn, request, key, :stock, new.from_stock)
   Created(row.required(tx.find<Request>(turn.own_requests(), request.id)))
 }
 

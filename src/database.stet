@@ -255,5 +255,14 @@ pub Migrations is db.Schema {
             and (new.left_over = 0 or (new.source = 'delivery' and request.unmet = 0)))
         """,
     ),
+
+    // The hash of the idempotency key that a shipment was sent with, if it had one.
+    db.step(
+      "shipment_counts_once",
+      """
+        alter table shipment add column key_hash bytea;
+        create unique index shipment_counts_once on shipment (office_id, key_hash)
+        """,
+    ),
   ]
 }

@@ -95,8 +95,9 @@ pub data Combining {
 
 Combining is json.Json
 
-pub fn Party.combine(self, combining: Combining) -> Reply {
-  @client.post("/requests", json.encode(combining))
+pub fn Party.combine(self, combining: Combining, key: Str? = none) -> Reply {
+  client = if key is some(text) { @client.with_header("idempotency-key", text) } else { @client }
+  client.post("/requests", json.encode(combining))
 }
 
 // Sends the database a statement that doesn't come through a route, and returns why it's refused.

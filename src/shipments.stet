@@ -5,7 +5,6 @@ import json { Json }
 import sql { Row }
 import server/db { Page, Tx }
 import server/http { Created }
-import server/row
 import server/verbs { Verbs }
 import ./access { Office, OfficeTurn, Viewer }
 import ./allotment { Allotment }
@@ -49,26 +48,60 @@ fn list_shipments(viewer: Viewer, edit tx: Tx, filter: Filter, paging: Paging) -
 pub type Amount = Total where it > 0
 data Goods is Json { quantity: Amount }
 
-fn deliver(office: Office, edit tx: Tx, id: Int, goods: Goods) -> Created<Shipment> {
-  turn = office.turn_for_request(edit tx, id)
-  request = requests.find_unclosed(edit tx, turn, id)
+// The library forgets a key after a day, and an office can be cut off for longer. So each shipment
+// keeps its own.
+pub data Key is http.Header { idempotency_key: Text? = none }
 
-  // What comes down from the office above was counted when it arrived there.
+// A key can be too long for an index. This is null if there's none.
+fn Key.hash(self) -> sql.Fragment<Key> { "sha256(convert_to({@idempotency_key}, 'UTF8'))" }
+
+fn deliver(office: Office, edit tx: Tx, id: Int, key: Key, goods: Goods) -> Created<Shipment> {
+  Created(record(edit tx, office, id, key, :delivery, goods.quantity))
+}
+
+fn fill_from_stock(
+  office: Office,
+  edit tx: Tx,
+  id: Int,
+  key: Key,
+  goods: Goods,
+) -> Created<Shipment> {
+  Created(record(edit tx, office, id, key, :stock, goods.quantity))
+}
+
+fn record(
+  edit tx: Tx,
+  office: Office,
+  request_id: Int,
+  key: Key,
+  source: Source,
+  quantity: Amount,
+) -> Shipment {
+  turn = office.turn_for_request(edit tx, request_id)
+  earlier = tx.one<Shipment>("""
+    select * from {turn.shipments()}
+    where key_hash = {key.hash()} and request_id = {request_id} and source = {source}
+      and quantity = {quantity}
+    """)
+  if earlier is some(same) { return same }
+
+  request = requests.find_unclosed(edit tx, turn, request_id)
+  match source {
+    :delivery => check_is_top(request)
+    :stock => check_stock_is_needed(quantity, request.unmet)
+  }
+
+  share_down(edit tx, turn, request, key, source, quantity)
+}
+
+// What comes down from the office above was counted when it arrived there.
+fn check_is_top(request: Request) {
   if request.parent_id is not none {
     fail error.conflict(
       "That request's deliveries are recorded by the office above.",
       code: "already_combined",
     )
   }
-
-  Created(share_down(edit tx, turn, request, :delivery, goods.quantity))
-}
-
-fn fill_from_stock(office: Office, edit tx: Tx, id: Int, goods: Goods) -> Created<Shipment> {
-  turn = office.turn_for_request(edit tx, id)
-  request = requests.find_unclosed(edit tx, turn, id)
-  check_stock_is_needed(goods.quantity, request.unmet)
-  Created(share_down(edit tx, turn, request, :stock, goods.quantity))
 }
 
 // An office chooses how much of its stock to use, so unlike a delivery, none is left over.
@@ -84,6 +117,7 @@ pub fn share_down(
   edit tx: Tx,
   turn: OfficeTurn,
   top: Request,
+  key: Key,
   source: Source,
   quantity: Amount,
 ) -> Shipment {
@@ -97,13 +131,15 @@ pub fn share_down(
     """)
 
   allotted = allotment.allot(quantity, top, parts, short)
-  shipment = row.required(tx.execute_one<Shipment>("""
+  added = tx.execute_one<Shipment>("""
     insert into {turn.shipments()}
-      (request_id, office_id, item_id, source, quantity, distributed, left_over)
+      (request_id, office_id, item_id, source, quantity, distributed, left_over, key_hash)
     values ({top.id}, {turn.office_id}, {top.item_id}, {source}, {quantity}, {allotted.distributed},
-      {allotted.left_over})
-    returning *
-    """))
+      {allotted.left_over}, {key.hash()})
+    on conflict (office_id, key_hash) do nothing returning *
+    """)
+  shipment =
+    added else fail error.conflict("A shipment was recorded under that key.", code: "key_reused")
 
   save_lists(edit tx, turn, shipment, allotted)
   count_as_received(edit tx, turn, shipment, allotted)

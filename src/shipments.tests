@@ -1,4 +1,3 @@
-import json
 import keys
 import tasks
 import server/scenarios { Reply, move_clock, wait }
@@ -127,7 +126,7 @@ test "a shipment and its repeats count once, even when they arrive together" {
   })
 }
 
-test "a stock fill needs a key, which stands for one shipment of one office for a day" {
+test "a stock fill needs a key, which stands for one shipment of one office" {
   with_server(() => {
     world = create_world()
     chain = world.request_blankets()
@@ -140,6 +139,27 @@ test "a stock fill needs a key, which stands for one shipment of one office for 
     wait(23h)
     expect world.north.fill(chain.north, 10, key: "monday").body == first.body
     expect world.received() == [8, 2, 10]
+  })
+}
+
+test "an old key is refused for another amount, request or source, but another office may use it" {
+  with_server(() => {
+    world = create_world()
+    [first, second, south] = [
+      (world.north, world.gym),
+      (world.north, world.school),
+      (world.south, world.hall),
+    ].map(((office, site)) => {
+      office.combine(Combining { need_ids: [site.ask(world.blankets, 10)] }).int_at("id")
+    }) else panic("there are three")
+
+    _ = world.north.fill(first, 3, key: "monday")
+    move_clock(7 * 24h)
+    expect world.north.fill(first, 4, key: "monday").contains("key_reused")
+    expect world.north.fill(second, 3, key: "monday").contains("key_reused")
+    expect world.north.deliver(first, 3, key: "monday").contains("key_reused")
+    expect world.south.fill(south, 3, key: "monday").status() == 201
+    expect world.received() == [3, 0, 3]
   })
 }
 
@@ -187,10 +207,7 @@ fn Party.record(self, way: Way, need_ids: List<Int>) -> Reply {
   match way {
     :delivery => @deliver(1, 3, key: "one")
     :stock_fill => @fill(1, 3, key: "one")
-    :while_combining => {
-      body = json.encode(Combining { need_ids, from_stock: 3 })
-      @client.with_header("idempotency-key", "one").post("/requests", body)
-    }
+    :while_combining => @combine(Combining { need_ids, from_stock: 3 }, key: "one")
   }
 }
 
