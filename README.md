@@ -83,7 +83,7 @@ In a request, `combined` is what the office was asked for, and `asked` is what i
 - No need gets more than it still lacks, and nothing is left over while one is short. No unit goes
   to one need while another comes before it by the rule above.
 - Each need and each lower request that was short has an entry, for the place that asked, on the
-  list of the office that holds it. A list's total is the sum of its entries.
+  list of the office that holds it. Nothing else has one. A list's total is the sum of its entries.
 - Each lower office passes on exactly what it's handed, both in all and for each of its requests.
   The office that records the shipment passes on exactly what's distributed.
 - Rounding changes nobody's share: every entry and every list is the same whatever the requests'

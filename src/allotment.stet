@@ -23,7 +23,9 @@ pub type Allotment {
 pub fn allot(quantity: Total, top: Request, parts: [Request], short: [Need]) -> Allotment {
   claim result.handovers.size >= short.size
   claim every at, need in short { is_for_need(result.handovers[at], need) }
-  claim every one in result.handovers[short.size..] { one.need_id is none }
+  claim every one in result.handovers[short.size..] {
+    one.need_id is none and any part in parts { part.unmet > 0 and is_for_part(one, part) }
+  }
 
   // What the sites are handed and what's left over add up to the shipment.
   claim result.handovers[..short.size].sum(one => one.units) == result.distributed
@@ -138,6 +140,7 @@ spec fn is_for_part(handover: Handover, part: Request) -> Bool {
 
 spec fn is_for_need(handover: Handover, need: Need) -> Bool {
   handover.need_id == need.id
+    and handover.part_id is none
     and handover.to_id == need.site_id
     and need.request_id == handover.holder_id
     and handover.still_unmet == need.unmet - handover.units
