@@ -4,6 +4,19 @@
 - **How do urgency and unmet fraction combine?** Here urgency comes first: a need gets nothing until
   every more urgent one in the same request is met. A weighted blend would give routine needs a
   little sooner, at the cost of critical ones.
+- **Is the unmet fraction a need's or a site's?** Here it's each need's, so splitting pays. Of 100
+  units, a site with one need for 100 gets 1, and a site with 100 needs for one each gets 99. Only
+  the office that combines them can stop that. A site's fraction would give each 50.
+- **May a site change a need that's on order?** Here it can only withdraw it and ask again, even just
+  to raise the urgency. The goods are then ordered a second time, and the first order's are left
+  over while the site is still short. Editing in place would avoid that, but would let a site move
+  up the queue after its office had combined the need.
+- **Should every write need an idempotency key?** Here only deliveries and stock fills do. Without
+  one, a retry of an additional need asks twice, and a retry of combining with stock counts the
+  stock twice if the request was closed in between.
+- **How much may one place store?** Here there's no limit. A site can add any number of needs, and a
+  shipment of even one unit to the largest request saves 20,000 entries, in some 5 MB. It also holds
+  up the places under that office for a few seconds.
 - **Is rounding carried upward?** Here it is, as on paper: a region adds up what its districts asked
   for, rounding included, and rounds again. Rounding only the sites' own total would order less.
 - **What if the rest never comes?** The spec only says that the shortfall stays open. Here the office
@@ -27,8 +40,7 @@
 7. A place sees only its own records and those of the places under it, and acts only for itself.
 
 ## Other rules
-- A need's unmet fraction is what it still lacks over what it first asked for. It's worked out for
-  each need and not for each site, so a site with several gets a share for each.
+- A need's unmet fraction is what it still lacks over what it first asked for.
 - A site's second need for an item that it's still short of gets 409 `already_asked`, unless it's
   marked `is_additional`. A need can't be edited, only withdrawn.
 - An office combines only what's still unmet, from the places that ask it directly. A place's office
@@ -37,6 +49,7 @@
   `asked` and `from_stock` record the moment of combining, and later stock fills are shipments.
 - While a request is held by a higher one, it can't be closed or take a delivery (409
   `already_combined`), since those goods are counted above. Its office can still fill it from stock.
+- A closed request holds nothing, so its `needs` are empty. Its `lines` still say what it combined.
 - Stock is shared by the same rule as a delivery, and can't be more than the sites still need (409
   `more_than_needed`). The service keeps no inventory.
 - A delivery may be more than was asked for, even to a filled request. What's left over stays with
