@@ -1,12 +1,6 @@
 # Notes
 
 ## Open questions about the spec
-- **How do urgency and unmet fraction combine?** Here urgency comes first: a need gets nothing until
-  every more urgent one in the same request is met. A weighted blend would give routine needs a
-  little sooner, at the cost of critical ones.
-- **Is the unmet fraction a need's or a site's?** Here it's each need's, so splitting pays. Of 100
-  units, a site with one need for 100 gets 1, and a site with 100 needs for one each gets 99. Only
-  the office that combines them can stop that. A site's fraction would give each 50.
 - **May a site change a need that's on order?** Here it can only withdraw it and ask again, even just
   to raise the urgency. The goods are then ordered a second time, and the first order's are left
   over while the site is still short. Editing in place would avoid that, but would let a site move
@@ -14,18 +8,6 @@
 - **Should every write need an idempotency key?** Here only deliveries and stock fills do. Without
   one, a retry of an additional need asks twice, and a retry of combining with stock counts the
   stock twice if the request was closed in between.
-- **How much may one place store?** Here there's no limit. A site can add any number of needs, and a
-  shipment of even one unit to the largest request saves 20,000 entries, in some 5 MB. It also holds
-  up the places under that office for a few seconds.
-- **Is rounding carried upward?** Here it is, as on paper: a region adds up what its districts asked
-  for, rounding included, and rounds again. Rounding only the sites' own total would order less.
-- **What if the rest never comes?** The spec only says that the shortfall stays open. Here the office
-  may close its request, and only then can what's still unmet be combined again.
-- **Who may do what?** The spec is silent. Here an admin sets up the places and the items, and each
-  site and office has one token.
-- **How private is a place's data?** Here others can't see its records, but can infer a little. Ids
-  are counted for all places together, so a new one tells how many records there are. And a share of
-  a short delivery depends on what the others in the same request need.
 
 ## Rules that must always hold
 1. What's handed out and what's left over add up exactly to the delivery, and each office passes on
@@ -40,15 +22,21 @@
 7. A place sees only its own records and those of the places under it, and acts only for itself.
 
 ## Other rules
-- A need's unmet fraction is what it still lacks over what it first asked for.
+- Urgency comes strictly first: a need gets nothing until every more urgent one in the same request
+  is met.
+- The unmet fraction is each need's, and not its site's. It's what the need still lacks over what it
+  first asked for.
 - A site's second need for an item that it's still short of gets 409 `already_asked`, unless it's
   marked `is_additional`. A need can't be edited, only withdrawn.
 - An office combines only what's still unmet, from the places that ask it directly. A place's office
   never changes.
+- Rounding is carried upward: a region adds up what its districts asked for, rounding included, and
+  rounds again.
 - A lower request counts for what it asked, less what its sites have received or withdrawn since.
   `asked` and `from_stock` record the moment of combining, and later stock fills are shipments.
 - While a request is held by a higher one, it can't be closed or take a delivery (409
   `already_combined`), since those goods are counted above. Its office can still fill it from stock.
+- A shortfall can be combined again only once its request is closed.
 - A closed request holds nothing, so its `needs` are empty. Its `lines` still say what it combined.
 - Stock is shared by the same rule as a delivery, and can't be more than the sites still need (409
   `more_than_needed`). The service keeps no inventory.
@@ -63,3 +51,7 @@
   For the largest shipment that's a few seconds.
 - A need is for at most 10^9 units, a carton 10^6 and a shipment 10^14. A request has at most 2,000
   lines of its own, and 20,000 with those under it (409 `too_many_lines`).
+- There are no quotas. A site can add any number of needs, and an office any number of shipments.
+- An admin sets up the places and the items, and each site and office has one token.
+- Ids are counted for all places together, so a new one tells how many records there are. A share of
+  a short delivery also tells a little of what the others in the same request need.

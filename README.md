@@ -9,6 +9,10 @@ delivery or a stock fill is a **shipment**, and every office on its way gets a *
 list**. Each unit goes to the most urgent need that's still short, then to the one with the largest
 unmet fraction, and then to the oldest. The shortfall stays in the same request for the next delivery.
 
+**An office that combines needs has to watch for many tiny ones,** since they get more than one large
+one. Of 100 units, a site with 100 needs for one each gets 99, and a site with an older need for 100
+gets 1. The service doesn't stop that.
+
 ## Running it
 Postgres 14 or later has to be installed. This builds the server and runs it on a development
 database, at http://127.0.0.1:8080:
