@@ -77,6 +77,8 @@ however much later, and the office can't use it for another shipment. The other 
 too, and remember it for a day. Send one with `is_additional`, or a retry adds a second need, and
 with `from_stock`, or a retry after the request was closed uses the stock again.
 
+A need's `first_quantity` and `first_urgency` are as it was first asked.
+
 In a request, `combined` is what the office was asked for, and `asked` is what it ordered.
 `rounding` is the part of that order which no site needed, and `unmet` is what the sites need now.
 

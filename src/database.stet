@@ -264,5 +264,30 @@ pub Migrations is db.Schema {
         create unique index shipment_counts_once on shipment (office_id, key_hash)
         """,
     ),
+
+    // A need keeps what it first asked for. The trigger comes before the fill, so that no need is
+    // missed if an older build is still adding them.
+    db.step(
+      "add_first_asked",
+      """
+        alter table need add column first_quantity bigint, add column first_urgency text;
+        create function keep_first_asked() returns trigger language plpgsql as $$
+        begin
+          new.first_quantity = new.quantity;
+          new.first_urgency = new.urgency;
+          return new;
+        end $$;
+        create trigger keep_first_asked before insert on need
+          for each row execute function keep_first_asked()
+        """,
+    ),
+    db.step(
+      "fill_first_asked",
+      "update need set first_quantity = quantity, first_urgency = urgency where first_quantity is null",
+    ),
+    db.step(
+      "require_first_asked",
+      "alter table need alter first_quantity set not null, alter first_urgency set not null",
+    ),
   ]
 }

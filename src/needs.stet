@@ -22,6 +22,8 @@ pub data Need is Row {
   item_id: Int,
   urgency: Urgency,
   quantity: Quantity,
+  first_urgency: Urgency,
+  first_quantity: Quantity,
   received: Units,
   unmet: Units,
   is_withdrawn: Bool,

@@ -1,6 +1,11 @@
 import keys
+import sql
 import tasks
+import server/db { Schema }
 import server/scenarios
+import server/test_db
+import ./database
+import ./main
 import ./scene { Combining, column, create_item, create_world, with_server }
 
 with scenarios
@@ -71,5 +76,27 @@ test "another item's need, or another site's, doesn't stop a site from asking" {
     _ = world.gym.ask(create_item("tent", 1).int_at("id"), 1)
     _ = world.school.ask(world.blankets, 1)
     expect world.gym.client.post("/needs", twenty_blankets).status() == 201
+  })
+}
+
+test "every need shows what it first asked for, even one that an older build stored" {
+  older = database.Migrations.steps[..17]
+  inserts: List<Sql> = [
+    "insert into item (name, carton_size) values ('tent', 1)",
+    "insert into place (name, kind, above) values ('depot', 'office', array[]::bigint[])",
+    "insert into place (name, kind, office_id, above) values ('camp', 'site', 1, array[1])",
+    """
+      insert into need (site_id, item_id, urgency, quantity, is_withdrawn)
+      values (2, 1, 'critical', 7, false), (2, 1, 'routine', 9, true)
+      """,
+  ]
+  test_db.run(main.main, older, inserts: inserts, () => {
+    world = create_world()
+    _ = world.gym.ask(world.blankets, 20, "urgent")
+    all = scene.admin().get("/needs")
+    expect column(all, "first_quantity") == [7, 9, 20]
+    for at, urgency in ["critical", "routine", "urgent"] {
+      expect all.text_at("items.{at}.first_urgency") == urgency
+    }
   })
 }
