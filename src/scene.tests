@@ -154,6 +154,13 @@ pub fn Party.close(self, request_id: Int) -> Reply {
 
 pub fn Party.withdraw(self, need_id: Int) -> Reply { @client.post("/needs/{need_id}/withdraw", "") }
 
+pub fn Party.change(self, need_id: Int, quantity: Int? = none, urgency: Str? = none) -> Reply {
+  var body = json.object()
+  if quantity is some(total) { body = body.put("quantity", total) }
+  if urgency is some(name) { body = body.put("urgency", name) }
+  @client.post("/needs/{need_id}/change", body.finish())
+}
+
 // An office, its one site, that site's need and the office's request.
 pub data Rung { office: Party, site: Party, need_id: Int, request_id: Int }
 
