@@ -37,6 +37,8 @@ data Asking { shelter: Shelter, good: Good, quantity: Count, hurry: Hurry, is_ad
 // The office combines all of one good that's waiting for it.
 data Rolling { desk: Desk, good: Good, carton_size: Count? = none, from_stock: Count? = none }
 
+data Changing { quantity: Count? = none, hurry: Hurry? = none }
+
 // A Count that picks a need or a request goes round those that there are.
 type Step =
   | ask(Asking)
@@ -45,12 +47,21 @@ type Step =
   | fill(Count, Count)
   | close(Count)
   | withdraw(Count)
+  | change(Count, Changing)
   | crash
 
 type Steps = List<Step> where it.size <= 16
 
 // An id is a position plus one.
-data Want { asking: Asking, received: Int = 0, lacks: Int, holder: Int? = none }
+data Want {
+  asking: Asking,
+  quantity: Int,
+  hurry: Hurry,
+  received: Int = 0,
+  lacks: Int,
+  is_withdrawn: Bool = false,
+  holder: Int? = none,
+}
 
 data Bundle {
   desk: Desk,
@@ -127,7 +138,7 @@ fn Model.hand_out(edit self, id: Int, quantity: Int) -> Int {
     waiting = @wants_in(id).map(want_id => want_id - 1).filter(at => @wants[at].lacks > 0)
     next = waiting.min_by(at => {
       want = @wants[at]
-      (-Int(want.asking.hurry), F64(want.received) / F64(want.asking.quantity), at)
+      (-Int(want.hurry), F64(want.received) / F64(want.quantity), at)
     }) else return quantity - given
 
     @wants[next].received += 1
@@ -177,8 +188,40 @@ fn Model.ask(edit self, asking: Asking) {
     return
   }
 
-  @wants.push(Want { asking, lacks: asking.quantity })
+  @wants.push(Want {
+    asking,
+    quantity: asking.quantity,
+    hurry: asking.hurry,
+    lacks: asking.quantity,
+  })
+
   expect reply.int_at("id") == @wants.size
+}
+
+// It touches no bundle, so whatever was ordered or waiting has to stay as it was.
+fn Model.change(edit self, id: Int, changing: Changing) {
+  reply = @site(@wants[id - 1].asking.shelter).change(
+    id,
+    changing.quantity.map(quantity => Int(quantity)),
+    changing.hurry.map(hurry => hurry.name),
+  )
+
+  edit want = @wants[id - 1]
+  quantity = changing.quantity else want.quantity
+  if changing == Changing {} {
+    expect reply.status() == 400
+  } else if want.is_withdrawn {
+    expect reply.status() == 409 and reply.text_at("code") == "withdrawn"
+  } else if quantity < want.received {
+    expect reply.status() == 409 and reply.text_at("code") == "already_received"
+  } else if quantity > want.quantity {
+    expect reply.status() == 409 and reply.text_at("code") == "more_than_asked"
+  } else {
+    want.quantity = quantity
+    want.lacks = quantity - want.received
+    want.hurry = changing.hurry else want.hurry
+    expect reply.status() == 200 and json.decode<NeedView>(reply.body) == want.view()
+  }
 }
 
 fn Model.combine(edit self, rolling: Rolling) {
@@ -281,7 +324,9 @@ fn Model.run(edit self, step: Step) {
       at = pick % @wants.size
       expect @site(@wants[at].asking.shelter).withdraw(at + 1).status() == 200
       @wants[at].lacks = 0
+      @wants[at].is_withdrawn = true
     }
+    :change(pick, changing) => @change(pick % @wants.size + 1, changing)
     :crash => {
       kill()
       start([])
@@ -291,7 +336,28 @@ fn Model.run(edit self, step: Step) {
   @compare_records()
 }
 
-data NeedView is Json { received: Int, unmet: Int, request_id: Int? }
+data NeedView is Json {
+  quantity: Int,
+  urgency: Hurry,
+  first_quantity: Int,
+  first_urgency: Hurry,
+  received: Int,
+  unmet: Int,
+  request_id: Int?,
+}
+
+fn Want.view(self) -> NeedView {
+  NeedView {
+    quantity: @quantity,
+    urgency: @hurry,
+    first_quantity: @asking.quantity,
+    first_urgency: @asking.hurry,
+    received: @received,
+    unmet: @lacks,
+    request_id: @holder,
+  }
+}
+
 data RequestView is Json { status: Text, parent_id: Int?, asked: Int, rounding: Int, unmet: Int }
 
 fn Model.request_view(self, id: Int) -> RequestView {
@@ -311,11 +377,7 @@ fn Model.request_view(self, id: Int) -> RequestView {
 fn Model.compare_records(self) {
   nation = @office(:nation)
   expect json.decode<List<NeedView>>(nation.get("/needs").json_at("items"))
-    == @wants.map(want => NeedView {
-      received: want.received,
-      unmet: want.lacks,
-      request_id: want.holder,
-    })
+    == @wants.map(want => want.view())
 
   expect json.decode<List<RequestView>>(nation.get("/requests").json_at("items"))
     == List.filled_by(@bundles.size, at => @request_view(at + 1))
@@ -343,11 +405,19 @@ const opening: List<Step> = [
   :combine(Rolling { desk: :nation, good: :blanket }),
 ]
 
+// Every run ends with the hall asking for less and the camp in more of a hurry, and then a
+// delivery.
+const ending: List<Step> = [
+  :change(2, Changing { quantity: 10 }),
+  :change(4, Changing { hurry: :urgent }),
+  :deliver(1, 9),
+]
+
 test "the server agrees with a plain model" (steps: Steps) {
   set_time_limit(10m)
   with_server(() => {
     var model = Model.new()
-    for step in opening + steps + [:deliver(1, 9)] { model.run(step) }
+    for step in opening + steps + ending { model.run(step) }
     for id in 1..=model.bundles.size {
       expect column(model.office(:nation).get("/requests/{id}/needs"), "id") == model.wants_in(id)
     }

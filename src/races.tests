@@ -21,6 +21,8 @@ type Write =
   | fill_south
   | withdraw_held
   | withdraw_waiting
+  | change_held
+  | change_waiting
   | close_region
   | close_north
   | close_south
@@ -71,6 +73,8 @@ fn Stage.send(self, write: Write) -> Reply {
     :fill_south => world.south.fill(@south, 10)
     :withdraw_held => world.school.withdraw(@held_need)
     :withdraw_waiting => world.gym.withdraw(@waiting_need)
+    :change_held => world.school.change(@held_need, 25, "critical")
+    :change_waiting => world.gym.change(@waiting_need, 3)
     :close_region => world.region.close(@region)
     :close_north => world.north.close(@north)
     :close_south => world.south.close(@waiting_request)
