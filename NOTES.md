@@ -1,10 +1,6 @@
 # Notes
 
 ## Open questions about the spec
-- **May a site change a need that's on order?** Here it can only withdraw it and ask again, even just
-  to raise the urgency. The goods are then ordered a second time, and the first order's are left
-  over while the site is still short. Editing in place would avoid that, but would let a site move
-  up the queue after its office had combined the need.
 - **Should every write need an idempotency key?** Here only deliveries and stock fills do. Without
   one, a retry of an additional need asks twice, and a retry of combining with stock counts the
   stock twice if the request was closed in between.
@@ -12,10 +8,10 @@
 ## Rules that must always hold
 1. What's handed out and what's left over add up exactly to the delivery, and each office passes on
    exactly what it was handed.
-2. No site gets more than it still needs.
-3. Rounding up to cartons never earns anyone a larger share.
+2. No site gets more than it still needs, even if it changes its need as a shipment comes.
+3. Rounding up to cartons never earns anyone a larger share, and nor does lowering a need's quantity.
 4. Nothing is requested twice: a need belongs to only one open combined request, and its shortfall
-   stays there.
+   stays there. Changing a need never puts anything on order a second time.
 5. Nobody is passed over for a need that's less urgent, or just as urgent and better supplied, and
    nothing is left over while someone in the request is short.
 6. A delivery or a stock fill that's sent again, as after a lost reply, counts once.
@@ -24,10 +20,16 @@
 ## Other rules
 - Urgency comes strictly first: a need gets nothing until every more urgent one in the same request
   is met.
-- The unmet fraction is each need's, and not its site's. It's what the need still lacks over what it
-  first asked for.
+- The unmet fraction is each need's, and not its site's. It's what the need still lacks over its
+  present quantity.
 - A site's second need for an item that it's still short of gets 409 `already_asked`, unless it's
-  marked `is_additional`. A need can't be edited, only withdrawn.
+  marked `is_additional`.
+- A need's urgency may go up or down, even after combining. Later shipments go by it, and earlier
+  lists stay as they are.
+- A need's quantity may stay or go down, but not below what it has received (409 `already_received`).
+  More is an additional need (409 `more_than_asked`), even if it was first asked for. The units given
+  up count as withdrawn, in every request that holds the need.
+- A withdrawn need can't be changed (409 `withdrawn`), but one that's met can.
 - An office combines only what's still unmet, from the places that ask it directly. A place's office
   never changes.
 - Rounding is carried upward: a region adds up what its districts asked for, rounding included, and

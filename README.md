@@ -56,6 +56,7 @@ get "$north" /distribution-lists/3                # 24 to the school, and 6 to t
 | `POST /places` | admin | Adds a `site` or an `office`: `name`, `kind`, and the `office_id` that it asks |
 | `POST /places/:id/token` | admin | Gives the place a new token, which ends its last |
 | `POST /needs` | site | `item_id`, `quantity`, `urgency` (`routine`, `urgent` or `critical`), and `is_additional` if it's on top of an unmet one |
+| `POST /needs/:id/change` | site | Sets a new `urgency`, a lower total `quantity` or both. The need keeps its id, its age, what it has received and its request |
 | `POST /needs/:id/withdraw` | site | Gives up what's still unmet |
 | `POST /requests` | office | Combines `need_ids` and `request_ids` of one `item_id`. `from_stock` and `carton_size` are optional |
 | `POST /requests/:id/deliveries` | office | Shares out a `quantity` that has arrived |

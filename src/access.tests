@@ -30,7 +30,9 @@ test "nobody acts for another place, whether it's over it, under it or beside it
 
     for other in world.all_but(world.gym) {
       is_site = other.id == world.school.id or other.id == world.hall.id
-      expect other.withdraw(held).status() == if is_site { 404 } else { 403 }
+      for reply in [other.withdraw(held), other.change(held, 5)] {
+        expect reply.status() == if is_site { 404 } else { 403 }
+      }
     }
 
     expect column(world.north.get("/needs"), "unmet") == [10, 10]

@@ -194,7 +194,7 @@ pub Migrations is db.Schema {
       "received = (select coalesce(sum(units), 0) from handover where handover.need_id = need.id)",
     ),
 
-    // `never_too_much` goes by what a need first asked for. This goes by what it still lacks, which
+    // `never_too_much` goes by a need's quantity. This goes by what it still lacks, which
     // is nothing once it's withdrawn, and can't be raised to make room.
     db_rules.on_update(
       "need_gets_only_what_it_lacks",

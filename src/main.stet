@@ -10,6 +10,7 @@ import server/config
 import server/db { Db, Tx }
 import server/http
 import ./access { Role }
+import ./changing
 import ./combining
 import ./database
 import ./distribution
@@ -24,6 +25,7 @@ fn add_routes(edit router: http.Router<Text>) {
   items.add_routes(edit router)
   places.add_routes(edit router)
   needs.add_routes(edit router)
+  changing.add_routes(edit router)
   combining.add_routes(edit router)
   requests.add_routes(edit router)
   shipments.add_routes(edit router)

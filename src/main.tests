@@ -28,6 +28,7 @@ fn set_up_region(name: Str) -> Customer {
     region.combine(Combining { item_id, request_ids: [part, other], carton_size: 5 }).int_at("id")
   _ = region.deliver(whole, 2)
   _ = district.fill(part, 1)
+  _ = site.change(first, 8, "critical")
   _ = site.withdraw(site.ask(item_id, 2))
   _ = district.close(
     district.combine(Combining { item_id, need_ids: [site.ask(item_id, 3)] }).int_at("id")

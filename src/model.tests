@@ -2,7 +2,9 @@
 import json { Json }
 import keys
 import server/scenarios { Reply, kill, start }
-import ./scene { Combining, Party, column, create_item, create_office, create_site, with_server }
+import ./scene {
+  Combining, Party, column, create_item, create_office, create_site, why, with_server,
+}
 
 with scenarios
 with Keys, keys.KeyChecks = scene.test_keys()
@@ -211,11 +213,11 @@ fn Model.change(edit self, id: Int, changing: Changing) {
   if changing == Changing {} {
     expect reply.status() == 400
   } else if want.is_withdrawn {
-    expect reply.status() == 409 and reply.text_at("code") == "withdrawn"
+    expect why(reply) == (409, "withdrawn")
   } else if quantity < want.received {
-    expect reply.status() == 409 and reply.text_at("code") == "already_received"
+    expect why(reply) == (409, "already_received")
   } else if quantity > want.quantity {
-    expect reply.status() == 409 and reply.text_at("code") == "more_than_asked"
+    expect why(reply) == (409, "more_than_asked")
   } else {
     want.quantity = quantity
     want.lacks = quantity - want.received

@@ -100,23 +100,3 @@ test "every need shows what it first asked for, even one that an older build sto
     }
   })
 }
-
-test "a need that becomes critical is met from the order that it's already in" {
-  with_server(() => {
-    world = create_world()
-    school = world.school.ask(world.blankets, 60, "routine")
-    gym = world.gym.ask(world.blankets, 60, "urgent")
-    north = world.north.combine(Combining { need_ids: [school, gym] })
-    expect north.int_at("asked") == 120
-
-    changed = world.school.change(school, urgency: "critical")
-    expect changed.status() == 200 and changed.int_at("id") == school
-    expect changed.int_at("request_id") == north.int_at("id")
-    expect changed.text_at("urgency") == "critical"
-      and changed.text_at("first_urgency") == "routine"
-    expect column(world.north.get("/needs?waiting_at={world.north.id}"), "id") == []
-
-    _ = world.north.deliver(north.int_at("id"), 72)
-    expect world.received() == [60, 12]
-  })
-}

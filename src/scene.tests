@@ -79,6 +79,9 @@ pub fn column(reply: Reply, field: Str, list: Str = "items") -> List<Int> {
   List.filled_by(reply.int_at("{list}.size"), at => reply.int_at("{list}.{at}.{field}"))
 }
 
+// The status and the code of a refusal.
+pub fn why(reply: Reply) -> (Int, Text) { (reply.status(), reply.text_at("code")) }
+
 // Returns the id of a new need.
 pub fn Party.ask(self, item_id: Int, quantity: Int, urgency: Str = "routine") -> Int {
   body = json.object().put("item_id", item_id).put("quantity", quantity).put("urgency", urgency)
