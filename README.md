@@ -95,6 +95,12 @@ In a request, `combined` is what the office was asked for, and `asked` is what i
   The office that records the shipment passes on exactly what's distributed.
 - Rounding changes nobody's share: every entry and every list is the same whatever the requests'
   carton sizes, and whatever they combined, asked for or added as rounding.
+- With the other needs as they were, a need whose quantity is lowered gets no more of the shipment
+  than it would have.
+
+**Proved, of a change** (src/changing.stet): the check on the new quantity passes just when the need
+isn't withdrawn, and that quantity is from what it has received up to its present one. Saving the
+change, and taking what's given up off the requests, are only tested.
 
 **Proved, of an order** (src/cartons.stet): it's the fewest full cartons that cover what was combined
 less the stock, or nothing if the stock met every need. It's never less than the sites still need.
@@ -123,6 +129,7 @@ whose request wasn't read, cause a panic, and then nothing is saved.
   test compares what sites get with and without rounding.
 - That a delivery or a stock fill that's sent again counts once, through crashes, lost replies and
   races, or years later.
+- That changing a need puts nothing on order again. The model changes needs at any point in a run.
 - What's listed as waiting, and when a site may ask again.
 - Who may see and do what, both between regions and within one. Two servers that differ in one
   district's records give another district the same replies, apart from the ids of new records.

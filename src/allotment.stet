@@ -77,7 +77,7 @@ pub fn allot(quantity: Total, top: Request, parts: [Request], short: [Need]) -> 
         + if office_id == top.office_id { result.distributed } else { 0 }
   }
 
-  division = sharing.divide(quantity, short.map(need => as_shared(need)))
+  division = sharing.divide(quantity, all_as_shared(short))
   shares = List.filled_by(short.size, at => as_share(short[at], division.shares[at]))
   planned = handovers.plan(as_holder(top), parts.map(part => as_holder(part)), shares)
   Allotment {
@@ -87,6 +87,8 @@ pub fn allot(quantity: Total, top: Request, parts: [Request], short: [Need]) -> 
     handovers: planned,
   }
 }
+
+fn all_as_shared(short: [Need]) -> List<sharing.Need> { short.map(need => as_shared(need)) }
 
 fn as_shared(need: Need) -> sharing.Need {
   claim result.urgency == need.urgency
@@ -175,4 +177,29 @@ pub proof fn rounding_changes_no_share(
   }
 
   prove parts.map(part => as_holder(part)) == other_parts.map(part => as_holder(part))
+}
+
+// ## Lowering a need never earns it more
+
+// The requests may differ too, since what's given up comes off them.
+pub proof fn lowering_earns_no_more(
+  quantity: Total,
+  own: Int,
+  top: Request,
+  parts: [Request],
+  short: [Need],
+  other_top: Request,
+  other_parts: [Request],
+  changed: [Need],
+) {
+  require changed.size == short.size, 0 <= own < short.size
+  require sharing.is_lowered(as_shared(short[own]), as_shared(changed[own]))
+  require every at, need in short { at == own or changed[at] == need }
+  claim if allot(quantity, top, parts, short) returns before {
+    if allot(quantity, other_top, other_parts, changed) returns after {
+      after.handovers[own].units <= before.handovers[own].units
+    }
+  }
+
+  sharing.lowering_earns_no_more(quantity, all_as_shared(short), all_as_shared(changed), own)
 }

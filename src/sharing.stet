@@ -180,3 +180,69 @@ proof fn cutting_is_fair(
     ties_stand_level(a, a_unmet, b, b_unmet, level - 1)
   }
 }
+
+// ## Asking for less never earns more
+
+// Whether `after` is `before` with the same or a lower quantity, and as many units received.
+pub spec fn is_lowered(before: Need, after: Need) -> Bool {
+  after.urgency == before.urgency
+    and after.quantity <= before.quantity
+    and after.quantity - after.unmet == before.quantity - before.unmet
+}
+
+pub proof fn lowering_earns_no_more(quantity: Total, needs: [Need], changed: [Need], own: Int) {
+  require changed.size == needs.size, 0 <= own < needs.size, is_lowered(needs[own], changed[own])
+  require every at, need in needs { at == own or changed[at] == need }
+  claim divide(quantity, changed).shares[own] <= divide(quantity, needs).shares[own]
+
+  (before, after) = (divide(quantity, needs).shares, divide(quantity, changed).shares)
+
+  // If it gained a unit, nobody else could have lost one, and so there'd be too many.
+  if after[own] > before[own] {
+    prove every at, other in needs { at == own or after[at] >= before[at] } by {
+      if at != own and after[at] < before[at] {
+        stays_behind(
+          needs[own],
+          before[own],
+          changed[own],
+          after[own],
+          other,
+          before[at],
+          after[at],
+          at < own,
+        )
+      }
+    }
+
+    prove after.sum() > before.sum()
+  }
+}
+
+// A need that waited for another's unit still waits for it once it's lowered.
+proof fn stays_behind(
+  need: Need,
+  share: Int,
+  lowered: Need,
+  larger_share: Int,
+  other: Need,
+  others_share: Int,
+  smaller_share: Int,
+  is_other_earlier: Bool,
+) {
+  require is_lowered(need, lowered), 0 <= share < larger_share <= lowered.unmet
+  require 0 <= smaller_share < others_share <= other.unmet
+  require comes_first(
+    other,
+    other.unmet - others_share + 1,
+    need,
+    need.unmet - share,
+    is_other_earlier,
+  )
+  claim not comes_first(
+    lowered,
+    lowered.unmet - larger_share + 1,
+    other,
+    other.unmet - smaller_share,
+    not is_other_earlier,
+  )
+}
