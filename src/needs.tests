@@ -2,16 +2,17 @@ import keys
 import sql
 import tasks
 import server/db { Schema }
-import server/scenarios
+import server/scenarios { move_clock }
 import server/test_db
 import ./database
 import ./main
-import ./scene { Combining, column, create_item, create_world, with_server }
+import ./scene { Combining, column, create_item, create_world, why, with_server }
 
 with scenarios
 with Keys, keys.KeyChecks = scene.test_keys()
 
 const twenty_blankets: Str = `{"item_id":1,"quantity":20,"urgency":"urgent"}`
+const twenty_more: Str = `{"item_id":1,"quantity":20,"urgency":"urgent","is_additional":true}`
 
 test "only a site asks, for a real amount of a real item" {
   with_server(() => {
@@ -98,5 +99,28 @@ test "every need shows what it first asked for, even one that an older build sto
     for at, urgency in ["critical", "routine", "urgent"] {
       expect all.text_at("items.{at}.first_urgency") == urgency
     }
+  })
+}
+
+test "an additional need has to have a key, and counts once when it's sent again" {
+  with_server(() => {
+    world = create_world()
+    expect world.school.post("/needs", twenty_blankets.replace("20", "40")).status() == 201
+    keyless = world.school.post("/needs", twenty_more)
+    expect keyless.status() == 400 and keyless.text_at("code") == "key_required"
+    expect column(world.school.get("/needs"), "quantity") == [40]
+
+    first = world.school.post("/needs", twenty_more, key: "monday")
+    expect first.status() == 201
+    for delay in [1h, 72h] {
+      move_clock(delay)
+      again = world.school.post("/needs", twenty_more, key: "monday")
+      expect again.status() == 201 and again.int_at("id") == first.int_at("id")
+      expect why(world.school.post("/needs", twenty_more.replace("20", "25"), key: "monday"))
+        == (409, "key_reused")
+      expect column(world.school.get("/needs"), "quantity") == [40, 20]
+    }
+
+    expect world.gym.post("/needs", twenty_more, key: "monday").int_at("site_id") == world.gym.id
   })
 }

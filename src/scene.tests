@@ -46,6 +46,11 @@ pub fn create_site(name: Str, under: Party) -> Party { create_party(name, "site"
 
 pub fn Party.get(self, path: Str) -> Reply { @client.get(path) }
 
+pub fn Party.post(self, path: Str, body: Str, key: Str? = none) -> Reply {
+  client = if key is some(text) { @client.with_header("idempotency-key", text) } else { @client }
+  client.post(path, body)
+}
+
 // A region with two districts. Shelters "school" and "gym" ask the north, and "hall" the south.
 // Blankets come in cartons of 12.
 pub data World {
@@ -99,8 +104,7 @@ pub data Combining {
 Combining is json.Json
 
 pub fn Party.combine(self, combining: Combining, key: Str? = none) -> Reply {
-  client = if key is some(text) { @client.with_header("idempotency-key", text) } else { @client }
-  client.post("/requests", json.encode(combining))
+  @post("/requests", json.encode(combining), key)
 }
 
 // Sends the database a statement that doesn't come through a route, and returns why it's refused.
