@@ -1,7 +1,7 @@
 // Runs generated steps on both the server and a plain model, which calls none of the server's code.
 import json { Json }
 import keys
-import server/scenarios { Reply, kill, start }
+import server/scenarios { Reply, kill, move_clock, start }
 import ./scene {
   Combining, Party, column, create_item, create_office, create_site, why, with_server,
 }
@@ -34,7 +34,17 @@ type Hurry = routine | urgent | critical
 type Count = Int where 1 <= it <= 30
 type Load = Int where 1 <= it <= 120
 
-data Asking { shelter: Shelter, good: Good, quantity: Count, hurry: Hurry, is_additional: Bool }
+// There are few keys, so that they're often used again.
+type Tag = red | green | blue
+
+data Asking {
+  shelter: Shelter,
+  good: Good,
+  quantity: Count,
+  hurry: Hurry,
+  is_additional: Bool,
+  key: Tag? = none,
+}
 
 // The office combines all of one good that's waiting for it.
 data Rolling { desk: Desk, good: Good, carton_size: Count? = none, from_stock: Count? = none }
@@ -44,6 +54,7 @@ data Changing { quantity: Count? = none, hurry: Hurry? = none }
 // A Count that picks a need or a request goes round those that there are.
 type Step =
   | ask(Asking)
+  | ask_again(Count)
   | combine(Rolling)
   | deliver(Count, Load)
   | fill(Count, Count)
@@ -51,6 +62,7 @@ type Step =
   | withdraw(Count)
   | change(Count, Changing)
   | crash
+  | days_pass
 
 type Steps = List<Step> where it.size <= 16
 
@@ -180,7 +192,26 @@ fn Model.ask(edit self, asking: Asking) {
     .put("quantity", asking.quantity)
     .put("urgency", asking.hurry.name)
     .put("is_additional", asking.is_additional)
-  reply = @site(asking.shelter).client.post("/needs", body.finish())
+  reply = @site(asking.shelter).post("/needs", body.finish(), asking.key.map(tag => tag.name))
+  if asking.is_additional and asking.key is none {
+    expect why(reply) == (400, "key_required")
+    return
+  }
+
+  earlier = @wants.find_where(want => {
+    want.asking.shelter == asking.shelter and want.asking.key == asking.key
+  })
+
+  if asking.key is not none and earlier is some(at) {
+    if @wants[at].asking == asking {
+      expect reply.status() == 201 and reply.int_at("id") == at + 1
+    } else {
+      expect why(reply) == (409, "key_reused")
+    }
+
+    return
+  }
+
   is_short = @wants.any(want => {
     want.asking.shelter == asking.shelter and want.asking.good == asking.good and want.lacks > 0
   })
@@ -318,6 +349,7 @@ fn Model.close(edit self, id: Int) {
 fn Model.run(edit self, step: Step) {
   match step {
     :ask(asking) => @ask(asking)
+    :ask_again(pick) => @ask(@wants[pick % @wants.size].asking)
     :combine(rolling) => @combine(rolling)
     :deliver(pick, quantity) => @ship(@bundles.size - (pick - 1) % @bundles.size, quantity, false)
     :fill(pick, quantity) => @ship(@bundles.size - (pick - 1) % @bundles.size, quantity, true)
@@ -333,6 +365,7 @@ fn Model.run(edit self, step: Step) {
       kill()
       start([])
     }
+    :days_pass => move_clock(72h)
   }
 
   @compare_records()
@@ -385,16 +418,22 @@ fn Model.compare_records(self) {
     == List.filled_by(@bundles.size, at => @request_view(at + 1))
 }
 
-fn first_need(shelter: Shelter, good: Good, quantity: Count, hurry: Hurry) -> Step {
-  :ask(Asking { shelter, good, quantity, hurry, is_additional: false })
+fn first_need(
+  shelter: Shelter,
+  good: Good,
+  quantity: Count,
+  hurry: Hurry,
+  key: Tag? = none,
+) -> Step {
+  :ask(Asking { shelter, good, quantity, hurry, is_additional: false, key })
 }
 
 // Every run begins with tents that are still waiting, and requests for blankets at all three
 // levels.
 const opening: List<Step> = [
-  first_need(:school, :blanket, 23, :urgent),
+  first_need(:school, :blanket, 23, :urgent, :red),
   first_need(:gym, :blanket, 7, :routine),
-  first_need(:hall, :blanket, 17, :urgent),
+  first_need(:hall, :blanket, 17, :urgent, :red),
   first_need(:clinic, :blanket, 11, :urgent),
   first_need(:camp, :blanket, 9, :routine),
   first_need(:gym, :tent, 8, :critical),
@@ -408,11 +447,13 @@ const opening: List<Step> = [
 ]
 
 // Every run ends with the hall asking for less and the camp in more of a hurry, and then a
-// delivery.
+// delivery. Days later, the hall sends its first call again.
 const ending: List<Step> = [
   :change(2, Changing { quantity: 10 }),
   :change(4, Changing { hurry: :urgent }),
   :deliver(1, 9),
+  :days_pass,
+  :ask_again(2),
 ]
 
 test "the server agrees with a plain model" (steps: Steps) {

@@ -124,3 +124,34 @@ test "an additional need has to have a key, and counts once when it's sent again
     expect world.gym.post("/needs", twenty_more, key: "monday").int_at("site_id") == world.gym.id
   })
 }
+
+type Since = nothing | combined | changed | met | withdrawn
+
+test "whatever has happened to a need since, sending it again changes nothing" {
+  // A need that isn't additional and has no key can't be told from a new one.
+  (body, has_key) = each((twenty_more, false), (twenty_more, true), (twenty_blankets, true))
+  since = each(Since.all)
+  with_server(() => {
+    world = create_world()
+    key: Str? = if has_key { "one" } else { none }
+    first = world.gym.post("/needs", body, key)
+    expect first.status() == if has_key { 201 } else { 400 }
+    if since != :nothing { _ = world.north.combine(Combining { need_ids: [1] }) }
+    meanwhile = match since {
+      :nothing | :combined => first
+      :changed => world.gym.change(1, 15, "critical")
+      :met => world.north.deliver(1, 24)
+      :withdrawn => world.gym.withdraw(1)
+    }
+
+    expect meanwhile.status() < 300 or not has_key
+    before = ["/needs", "/requests"].map(path => world.region.get(path).body)
+    for delay in [0s, 25h, 1000 * 24h] {
+      move_clock(delay)
+      again = world.gym.post("/needs", body, key)
+      expect ["/needs", "/requests"].map(path => world.region.get(path).body) == before
+      expect again.status() == first.status()
+      expect not has_key or again.int_at("id") == 1
+    }
+  })
+}
