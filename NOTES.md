@@ -1,9 +1,8 @@
 # Notes
 
 ## Open questions about the spec
-- **Should every write need an idempotency key?** Here only deliveries and stock fills do. Without
-  one, a retry of an additional need asks twice, and a retry of combining with stock counts the
-  stock twice if the request was closed in between.
+- **Should every write need an idempotency key?** Without one, a retry of combining with stock
+  counts the stock twice if the request was closed in between.
 
 ## Rules that must always hold
 1. What's handed out and what's left over add up exactly to the delivery, and each office passes on
@@ -14,7 +13,8 @@
    stays there. Changing a need never puts anything on order a second time.
 5. Nobody is passed over for a need that's less urgent, or just as urgent and better supplied, and
    nothing is left over while someone in the request is short.
-6. A delivery or a stock fill that's sent again, as after a lost reply, counts once.
+6. A delivery, a stock fill or an additional need counts once, however often and however late it's
+   sent again.
 7. A place sees only its own records and those of the places under it, and acts only for itself.
 
 ## Other rules
@@ -24,6 +24,9 @@
   present quantity.
 - A site's second need for an item that it's still short of gets 409 `already_asked`, unless it's
   marked `is_additional`.
+- A repeat of a need with its key gets 201 with that need: as first answered for a day, and then as
+  it now stands. That key with another item, quantity, urgency or `is_additional` than was first
+  asked gets 409 `key_reused`. Needs that were stored before keys were kept have only their first day.
 - A need's urgency may go up or down, even after combining. Later shipments go by it, and earlier
   lists stay as they are.
 - A need's quantity may stay or go down, but not below what it has received (409 `already_received`).

@@ -169,7 +169,7 @@ pub type Needs {}
 
 Needs is tables.Shared {
   name = "need"
-  fixed = ["site_id", "item_id", "first_urgency", "first_quantity"]
+  fixed = ["site_id", "item_id", "first_urgency", "first_quantity", "is_additional", "key_hash"]
 }
 
 pub fn SiteTurn.needs(self) -> sql.Writable<Needs, sql.Everyone> {

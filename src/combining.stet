@@ -11,6 +11,7 @@ import ./cartons
 import ./items
 import ./needs { Need }
 import ./requests { Request }
+import ./retries { Key }
 import ./shipments
 import ./units { CartonSize, Total }
 
@@ -67,7 +68,7 @@ fn Member.outstanding(self) -> Int { @unmet + @rounding }
 
 data NewLine is Row { request_id: Int, place_id: Int, need_id: Int?, part_id: Int?, quantity: Int }
 
-fn combine(office: Office, edit tx: Tx, key: shipments.Key, new: NewRequest) -> Created<Request> {
+fn combine(office: Office, edit tx: Tx, key: Key, new: NewRequest) -> Created<Request> {
   item = items.named(edit tx, new.item_id)
   turn = office.turn_for_item(edit tx, new.item_id)
   members = find_members(edit tx, turn, new)

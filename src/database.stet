@@ -289,5 +289,15 @@ pub Migrations is db.Schema {
       "require_first_asked",
       "alter table need alter first_quantity set not null, alter first_urgency set not null",
     ),
+
+    // How a need was sent. Both are null for one that an older build stored.
+    db.step(
+      "need_counts_once",
+      """
+        alter table need add column is_additional boolean, add column key_hash bytea,
+          add constraint additional_need_has_a_key check (key_hash is not null or not is_additional);
+        create unique index need_counts_once on need (site_id, key_hash)
+        """,
+    ),
   ]
 }

@@ -8,6 +8,7 @@ import server/row
 import server/verbs { Verbs }
 import ./access { Site, SiteTurn, Viewer }
 import ./items
+import ./retries { Key }
 import ./units { Paging, Quantity, Units, Urgency }
 
 pub fn add_routes(edit router: http.Router<Text>) {
@@ -40,9 +41,11 @@ data NewNeed is Json {
 }
 
 // A site that was sent too little is tempted to ask again, so it has to say that it means more.
-fn add_need(site: Site, edit tx: Tx, new: NewNeed) -> Created<Need> {
+fn add_need(site: Site, edit tx: Tx, key: Key, new: NewNeed) -> Created<Need> {
+  if new.is_additional { key.check_is_sent() }
   _ = items.named(edit tx, new.item_id)
   turn = site.turn_for_item(edit tx, new.item_id)
+  if find_repeated(edit tx, turn, key, new) is some(same) { return Created(same) }
   if not new.is_additional and is_waiting_for(edit tx, turn, new.item_id) {
     fail error.conflict(
       "An earlier need for that item is still open. Set is_additional if this is on top of it.",
@@ -51,10 +54,29 @@ fn add_need(site: Site, edit tx: Tx, new: NewNeed) -> Created<Need> {
   }
 
   Created(row.required(tx.execute_one<Need>("""
-    insert into {turn.needs()} (site_id, item_id, urgency, quantity)
-    values ({turn.site_id}, {new.item_id}, {new.urgency}, {new.quantity})
+    insert into {turn.needs()} (site_id, item_id, urgency, quantity, is_additional, key_hash)
+    values ({turn.site_id}, {new.item_id}, {new.urgency}, {new.quantity}, {new.is_additional},
+      {key.hash()})
     returning *
     """)))
+}
+
+data Stored is Row { need: Need, is_additional: Bool? }
+
+// The need that the site has already sent under this key. It fails with 409 unless that was first
+// asked just as `new` is.
+fn find_repeated(edit tx: Tx, turn: SiteTurn, key: Key, new: NewNeed) -> Need? {
+  Stored { need, is_additional } =
+    try tx.one<Stored>("select * from {turn.needs()} where key_hash = {key.hash()}")
+  is_same = need.item_id == new.item_id
+    and need.first_quantity == new.quantity
+    and need.first_urgency == new.urgency
+    and is_additional == new.is_additional
+  if not is_same {
+    fail error.conflict("Another need was sent with that key.", code: "key_reused")
+  }
+
+  need
 }
 
 fn is_waiting_for(edit tx: Tx, turn: SiteTurn, item_id: Int) -> Bool {

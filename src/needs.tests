@@ -6,7 +6,7 @@ import server/scenarios { move_clock }
 import server/test_db
 import ./database
 import ./main
-import ./scene { Combining, column, create_item, create_world, why, with_server }
+import ./scene { Combining, column, create_item, create_world, refusal, why, with_server }
 
 with scenarios
 with Keys, keys.KeyChecks = scene.test_keys()
@@ -153,5 +153,79 @@ test "whatever has happened to a need since, sending it again changes nothing" {
       expect again.status() == first.status()
       expect not has_key or again.int_at("id") == 1
     }
+  })
+}
+
+test "a late repeat doesn't undo a change, or ask again for a need that's met" {
+  with_server(() => {
+    world = create_world()
+    hundred = twenty_blankets.replace("20", "100")
+    school = world.school.post("/needs", hundred, key: "monday").int_at("id")
+    _ = world.school.change(school, 80, "critical")
+    _ = world.north.deliver(world.north.combine(Combining { need_ids: [school] }).int_at("id"), 84)
+    move_clock(72h)
+    again = world.school.post("/needs", hundred, key: "monday")
+    expect again.status() == 201 and again.int_at("id") == school
+
+    all = world.school.get("/needs")
+    expect column(all, "quantity") == [80] and column(all, "unmet") == [0]
+    expect all.text_at("items.0.urgency") == "critical"
+  })
+}
+
+test "a need's key is refused for any other need, even for what that one was changed to" {
+  with_server(() => {
+    world = create_world()
+    _ = create_item("tent", 1)
+    _ = world.gym.change(
+      world.gym.post("/needs", twenty_more, key: "one").int_at("id"),
+      15,
+      "critical",
+    )
+    for delay in [0s, 72h] {
+      move_clock(delay)
+      for other in [
+        twenty_more.replace(":1,", ":2,"),
+        twenty_more.replace("20", "15"),
+        twenty_more.replace("urgent", "critical"),
+        twenty_more.replace("20", "15").replace("urgent", "critical"),
+        twenty_blankets,
+      ] {
+        expect why(world.gym.post("/needs", other, key: "one")) == (409, "key_reused")
+      }
+    }
+
+    expect column(world.gym.get("/needs"), "id") == [1]
+  })
+}
+
+test "a key makes one need, even if it's sent for several items at once" {
+  with_server(() => {
+    world = create_world()
+    _ = create_item("tent", 1)
+    bodies = [":1,", ":2,", ":1,", ":2,"].map(item => twenty_more.replace(":1,", item))
+    replies = tasks.map(bodies, body => world.gym.post("/needs", body, key: "one"))
+    expect replies.map(reply => reply.status()).sorted() == [201, 201, 409, 409]
+    expect column(world.gym.get("/needs"), "id") == [1]
+  })
+}
+
+test "whatever fails, an additional need that's sent again counts once" {
+  set_time_limit(5m)
+  with_server(() => {
+    world = create_world()
+    _ = simulate(() => world.gym.post("/needs", twenty_more, key: "one"))
+    move_clock(72h)
+    expect world.gym.post("/needs", twenty_more, key: "one").status() == 201
+    expect column(world.gym.get("/needs"), "quantity") == [20]
+  })
+}
+
+test "the database refuses an additional need with no key, and two needs with one" {
+  with_server(() => {
+    world = create_world()
+    for _ in 0..2 { _ = world.gym.ask(world.blankets, 5) }
+    expect refusal("update need set key_hash = null").contains("additional_need_has_a_key")
+    expect refusal("update need set key_hash = 'one'").contains("need_counts_once")
   })
 }

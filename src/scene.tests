@@ -51,6 +51,8 @@ pub fn Party.post(self, path: Str, body: Str, key: Str? = none) -> Reply {
   client.post(path, body)
 }
 
+fn new_key() -> Text { uuid.v4(Random.bytes(16)).text() }
+
 // A region with two districts. Shelters "school" and "gym" ask the north, and "hall" the south.
 // Blankets come in cartons of 12.
 pub data World {
@@ -90,7 +92,7 @@ pub fn why(reply: Reply) -> (Int, Text) { (reply.status(), reply.text_at("code")
 // Returns the id of a new need.
 pub fn Party.ask(self, item_id: Int, quantity: Int, urgency: Str = "routine") -> Int {
   body = json.object().put("item_id", item_id).put("quantity", quantity).put("urgency", urgency)
-  @client.post("/needs", body.put("is_additional", true).finish()).int_at("id")
+  @post("/needs", body.put("is_additional", true).finish(), new_key()).int_at("id")
 }
 
 pub data Combining {
@@ -130,8 +132,7 @@ pub fn World.request_blankets(self, carton_size: Int? = none) -> Chain {
 }
 
 fn Party.send_goods(self, path: Str, quantity: Int, key: Str?) -> Reply {
-  client = @client.with_header("idempotency-key", key else uuid.v4(Random.bytes(16)).text())
-  client.post(path, json.object().put("quantity", quantity).finish())
+  @post(path, json.object().put("quantity", quantity).finish(), key else new_key())
 }
 
 pub fn Party.deliver(self, request_id: Int, quantity: Int, key: Str? = none) -> Reply {

@@ -11,6 +11,7 @@ import ./allotment { Allotment }
 import ./handovers { Handover }
 import ./needs { Need }
 import ./requests { Request }
+import ./retries { Key }
 import ./units { Paging, Total }
 
 pub fn add_routes(edit router: http.Router<Text>) {
@@ -47,13 +48,6 @@ fn list_shipments(viewer: Viewer, edit tx: Tx, filter: Filter, paging: Paging) -
 
 pub type Amount = Total where it > 0
 data Goods is Json { quantity: Amount }
-
-// The library forgets a key after a day, and an office can be cut off for longer. So each shipment
-// keeps its own.
-pub data Key is http.Header { idempotency_key: Text? = none }
-
-// A key can be too long for an index. This is null if there's none.
-fn Key.hash(self) -> sql.Fragment<Key> { "sha256(convert_to({@idempotency_key}, 'UTF8'))" }
 
 fn deliver(office: Office, edit tx: Tx, id: Int, key: Key, goods: Goods) -> Created<Shipment> {
   Created(record(edit tx, office, id, key, :delivery, goods.quantity))

@@ -1,7 +1,7 @@
 import keys
 import tasks
 import server/scenarios { Reply, move_clock, wait }
-import ./scene { Combining, Party, column, create_world, refusal, with_server }
+import ./scene { Combining, Party, column, create_world, refusal, why, with_server }
 
 with scenarios
 with Keys, keys.KeyChecks = scene.test_keys()
@@ -131,7 +131,7 @@ test "a stock fill needs a key, which stands for one shipment of one office" {
     world = create_world()
     chain = world.request_blankets()
     keyless = world.north.client.post("/requests/{chain.north}/stock-fills", `{"quantity":5}`)
-    expect keyless.status() == 400
+    expect why(keyless) == (400, "key_required")
 
     first = world.north.fill(chain.north, 10, key: "monday")
     expect world.north.fill(chain.north, 15, key: "monday").contains("key_reused")
