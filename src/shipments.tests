@@ -221,6 +221,26 @@ test "stock that's used while combining counts once if that's sent again" {
   })
 }
 
+test "combining with stock has to have a key, so a repeat after closing doesn't use it again" {
+  with_server(() => {
+    world = create_world()
+    need_ids: List<Int> = [world.school.ask(world.blankets, 40, "urgent")]
+    with_stock = `{"item_id":1,"need_ids":[1],"from_stock":10}`
+    keyless = world.north.post("/requests", with_stock)
+    expect keyless.status() == 400 and keyless.text_at("code") == "key_required"
+    expect column(world.north.get("/needs?waiting_at={world.north.id}"), "received") == [0]
+
+    first = world.north.post("/requests", with_stock, key: "shelf 1")
+    expect first.status() == 201 and first.int_at("asked") == 36
+    _ = world.north.close(first.int_at("id"))
+    expect world.north.post("/requests", with_stock, key: "shelf 1").body == first.body
+    expect world.received() == [10]
+
+    rest = world.north.combine(Combining { need_ids, from_stock: 0 })
+    expect rest.status() == 201 and rest.int_at("combined") == 30 and rest.int_at("asked") == 36
+  })
+}
+
 test "the database refuses goods that appear or vanish" {
   with_server(() => {
     world = create_world()
