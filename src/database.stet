@@ -299,5 +299,8 @@ pub Migrations is db.Schema {
         create unique index need_counts_once on need (site_id, key_hash)
         """,
     ),
+
+    // `shipment_counts_once` can't know a repeat that has no key.
+    db_rules.on_insert("shipment_has_a_key", "shipment", "new.key_hash is not null"),
   ]
 }

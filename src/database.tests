@@ -17,6 +17,7 @@ data Forgery {
   units: Int = 2,
   still_unmet: Int = 8,
   left_over: Int = 0,
+  has_key: Bool = true,
 }
 
 // The gym has two needs for 10, which are in the north's requests 1 and 2. The hall's need for 10
@@ -38,9 +39,10 @@ fn set_up() -> World {
 fn Forgery.refusal(self) -> Text {
   refusal("""
     with shipped as (
-      insert into shipment (request_id, office_id, item_id, source, quantity, distributed, left_over)
+      insert into shipment
+        (request_id, office_id, item_id, source, quantity, distributed, left_over, key_hash)
       values ({@request_id}, {@office_id}, {@item_id}, {@source}, {@units + @left_over}, {@units},
-        {@left_over})
+        {@left_over}, case when {@has_key} then {Random.bytes(16)}::bytea end)
       returning id),
     listed as (
       insert into distribution_list (shipment_id, office_id, item_id, units)
@@ -62,6 +64,14 @@ test "the database accepts a true shipment, whoever writes it" {
     expect Forgery {}.refusal() == "it was accepted"
     expect Forgery { units: 8, still_unmet: 0, left_over: 3 }.refusal() == "it was accepted"
     expect world.received() == [10, 0, 0]
+  })
+}
+
+test "the database refuses a shipment that has no key" {
+  with_server(() => {
+    _ = set_up()
+    forgery = Forgery { source: each("delivery", "stock"), has_key: false }
+    expect forgery.refusal().contains("shipment_has_a_key")
   })
 }
 
@@ -146,8 +156,9 @@ test "the database refuses a shipment that holds goods back, or doesn't fit its 
 // Records a delivery to request 1 that's all left over, and returns why it's refused.
 fn surplus_at(office_id: Int) -> Text {
   refusal("""
-    insert into shipment (request_id, office_id, item_id, source, quantity, distributed, left_over)
-    values (1, {office_id}, 1, 'delivery', 5, 0, 5)
+    insert into shipment
+      (request_id, office_id, item_id, source, quantity, distributed, left_over, key_hash)
+    values (1, {office_id}, 1, 'delivery', 5, 0, 5, {Random.bytes(16)})
     """)
 }
 
