@@ -1,8 +1,7 @@
 # Notes
 
 ## Open questions about the spec
-- **Should every write need an idempotency key?** Without one, a retry of combining with stock
-  counts the stock twice if the request was closed in between.
+None.
 
 ## Rules that must always hold
 1. What's handed out and what's left over add up exactly to the delivery, and each office passes on
@@ -13,8 +12,8 @@
    stays there. Changing a need never puts anything on order a second time.
 5. Nobody is passed over for a need that's less urgent, or just as urgent and better supplied, and
    nothing is left over while someone in the request is short.
-6. A delivery, a stock fill or an additional need counts once, however often and however late it's
-   sent again.
+6. A delivery, any use of stock or an additional need counts once, however often and however late
+   it's sent again.
 7. A place sees only its own records and those of the places under it, and acts only for itself.
 
 ## Other rules

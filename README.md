@@ -73,11 +73,11 @@ A place sees its own records and those of the places under it, and the admin see
 `waiting_at=OFFICE_ID` lists what that office could combine now. A list has up to 200 `items`, and
 its `next` goes in `after`. `GET /healthz` needs no token.
 
-A delivery, a stock fill and a need with `is_additional` each need an `Idempotency-Key` header, or
-get 400 `key_required`. A retry has to send the same one, however much later, and the place can't use
-it for another shipment or need. Any other need that's sent with a key also counts once for good. The
-other writes accept a key too, and remember it for a day. Send one with `from_stock`, or a retry after
-the request was closed uses the stock again.
+These calls need an `Idempotency-Key` header, or get 400 `key_required`: a delivery, a stock fill,
+combining with `from_stock` above 0, and a need with `is_additional`. A retry has to send the same
+key, however much later, and the place can't use it for another shipment or need. Any other need
+that's sent with a key also counts once for good. The other writes accept a key too, and remember it
+for a day.
 
 A need's `first_quantity` and `first_urgency` are as it was first asked.
 
@@ -119,8 +119,8 @@ whose request wasn't read, cause a panic, and then nothing is saved.
   from the office that holds it to the place that asked, and can't be updated afterward.
 - A new shipment is for its office's own request, which isn't closed. Something is left over only
   from a delivery, and only if the request is filled.
-- An office has only one shipment under each key, and a site only one need. A need that's marked as
-  additional has a key.
+- An office has only one shipment under each key, and a site only one need. A new shipment has a key,
+  and so does a need that's marked as additional.
 - A need or a request is directly in only one request that isn't closed, and such a request's `unmet`
   is the sum of theirs.
 
@@ -129,7 +129,7 @@ whose request wasn't read, cause a panic, and then nothing is saved.
   order of the shares depends on. It's compared with a plain model, on three levels of offices and
   two items, down to each entry of each list. Fixed examples go five levels deep, and a generated
   test compares what sites get with and without rounding.
-- That a delivery, a stock fill or a need that's sent again with its key counts once, through
+- That a delivery, any use of stock or a need that's sent again with its key counts once, through
   crashes, lost replies and races, or years later.
 - That changing a need puts nothing on order again. The model changes needs at any point in a run.
 - What's listed as waiting, and when a site may ask again.

@@ -69,6 +69,7 @@ fn Member.outstanding(self) -> Int { @unmet + @rounding }
 data NewLine is Row { request_id: Int, place_id: Int, need_id: Int?, part_id: Int?, quantity: Int }
 
 fn combine(office: Office, edit tx: Tx, key: Key, new: NewRequest) -> Created<Request> {
+  if new.from_stock > 0 { key.check_is_sent() }
   item = items.named(edit tx, new.item_id)
   turn = office.turn_for_item(edit tx, new.item_id)
   members = find_members(edit tx, turn, new)

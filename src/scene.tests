@@ -105,8 +105,11 @@ pub data Combining {
 
 Combining is json.Json
 
+// Stock is sent with a new key, unless one is given.
 pub fn Party.combine(self, combining: Combining, key: Str? = none) -> Reply {
-  @post("/requests", json.encode(combining), key)
+  body = json.encode(combining)
+  if combining.from_stock == 0 { return @post("/requests", body, key) }
+  @post("/requests", body, key else new_key())
 }
 
 // Sends the database a statement that doesn't come through a route, and returns why it's refused.

@@ -111,6 +111,19 @@ test "whatever fails, a stock fill that's sent again counts once" {
   })
 }
 
+test "whatever fails, combining with stock that's sent again counts once" {
+  set_time_limit(5m)
+  with_server(() => {
+    world = create_world()
+    combining = Combining { need_ids: [world.gym.ask(world.blankets, 10)], from_stock: 3 }
+    _ = simulate(() => world.north.combine(combining, key: "shelf 1"))
+    _ = world.north.close(world.north.combine(combining, key: "shelf 1").int_at("id"))
+    move_clock(72h)
+    expect why(world.north.combine(combining, key: "shelf 1")) == (409, "key_reused")
+    expect world.received() == [3]
+  })
+}
+
 test "a shipment and its repeats count once, even when they arrive together" {
   is_stock = each(false, true)
   with_server(() => {
@@ -211,7 +224,7 @@ fn Party.record(self, way: Way, need_ids: List<Int>) -> Reply {
   }
 }
 
-test "stock that's used while combining counts once if that's sent again" {
+test "stock that's used while combining counts once if that's sent again under a new key" {
   with_server(() => {
     world = create_world()
     combining = Combining { need_ids: [world.gym.ask(world.blankets, 10)], from_stock: 3 }

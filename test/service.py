@@ -43,7 +43,7 @@ def wait_until_up(port):
 def send(token, method, path, body=None, port=PORT):
     """Returns the status and the JSON of the reply."""
     headers = {"authorization": f"Bearer {token}", "content-type": "application/json"}
-    if path.endswith(("/needs", "/deliveries", "/stock-fills")) and method == "POST":
+    if method == "POST" and path.endswith(("/needs", "/requests", "/deliveries", "/stock-fills")):
         headers["idempotency-key"] = str(uuid.uuid4())
     with contextlib.closing(http.client.HTTPConnection("127.0.0.1", port, timeout=60)) as link:
         link.request(method, path, None if body is None else json.dumps(body), headers)
