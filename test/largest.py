@@ -7,6 +7,7 @@ from service import ADMIN, add_place, get, get_all, post, running, send
 
 MOST = 1_000_000_000
 SIZES = [2000] * 9 + [1990]  # With a line for each district, that's 20,000.
+SITE_TOKENS = {}
 
 
 def timed(what, call):
@@ -19,7 +20,8 @@ def timed(what, call):
 def add_district(region_id, item_id, size):
     """Returns its token and the ids of its needs."""
     district_id, district = add_place("district", "office", region_id)
-    _, site = add_place("site", "site", district_id)
+    site_id, site = add_place("site", "site", district_id)
+    SITE_TOKENS[site_id] = site
     need = {"item_id": item_id, "urgency": "urgent", "is_additional": True}
     return district, [post(site, "/needs", quantity=MOST - n, **need)["id"] for n in range(size)]
 
@@ -59,7 +61,14 @@ with running():
     assert sum(len(one["entries"]) for one in lists) == 20_000
     assert len(timed("reading lines", lambda: get(region, f"/requests/{parts[0]}"))["lines"]) == 2000
 
+    need = needs[0]
+    changed = timed("changing a need", lambda: post(
+        SITE_TOKENS[need["site_id"]], f"/needs/{need['id']}/change",
+        quantity=need["received"] + 1, urgency="critical"))
+    assert changed["unmet"] == 1
+    given_up = need["unmet"] - 1
+
     rest = timed("the rest", lambda: post(region, f"{path}/deliveries", quantity=10**14))
-    assert rest["distributed"] == whole["unmet"] - half == 10**14 - rest["left_over"]
+    assert rest["distributed"] == whole["unmet"] - half - given_up == 10**14 - rest["left_over"]
     timed("closing", lambda: [
         post(region, f"{path}/close"), post(districts[0][0], f"/requests/{parts[0]}/close")])
