@@ -48,6 +48,7 @@ None.
   the office that recorded it. A closed request takes no goods (409 `closed`).
 - After a day, a shipment's key still gets the first reply, or 409 `key_reused` if it's sent with
   another shipment. A repeat of combining with stock then gets a 409.
+- For its first day, a key's repeat has to have the same body, byte for byte, or gets 409 `key_reused`.
 - Units count as received once they're on a list, and a shipment can't be undone.
 - A distribution list has an entry for each need or request that was short, even if it gets nothing.
   An office whose sites lacked nothing gets no list, unless it recorded the shipment.

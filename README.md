@@ -75,9 +75,9 @@ its `next` goes in `after`. `GET /healthz` needs no token.
 
 These calls need an `Idempotency-Key` header, or get 400 `key_required`: a delivery, a stock fill,
 combining with `from_stock` above 0, and a need with `is_additional`. A retry has to send the same
-key, however much later, and the place can't use it for another shipment or need. Any other need
-that's sent with a key also counts once for good. The other writes accept a key too, and remember it
-for a day.
+key and body, however much later, and the place can't use that key for another shipment or need. Any
+other need that's sent with a key also counts once for good. The other writes accept a key too, and
+remember it for a day.
 
 A need's `first_quantity` and `first_urgency` are as it was first asked.
 
