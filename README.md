@@ -96,8 +96,8 @@ In a request, `combined` is what the office was asked for, and `asked` is what i
   The office that records the shipment passes on exactly what's distributed.
 - Rounding changes nobody's share: every entry and every list is the same whatever the requests'
   carton sizes, and whatever they combined, asked for or added as rounding.
-- With the other needs as they were, a need whose quantity is lowered gets no more of the shipment
-  than it would have.
+- A need whose quantity is lowered gets no more of the shipment than it would have, if its urgency
+  and the other needs are the same.
 
 **Proved, of a change** (src/changing.stet): the check on the new quantity passes just when the need
 isn't withdrawn, and that quantity is from what it has received up to its present one. Saving the
