@@ -4,17 +4,22 @@
 None.
 
 ## Rules that must always hold
-1. What's handed out and what's left over add up exactly to the delivery, and each office passes on
-   exactly what it was handed.
+1. Every unit of a shipment is received, left over or missing, exactly once, even when receipts are
+   repeated or come at once with other writes. Each office passes on exactly what it was handed, less
+   what's missing.
 2. No site gets more than it still needs, even if it changes its need as a shipment comes.
 3. Rounding up to cartons never earns anyone a larger share, and nor does lowering a need's quantity.
 4. Nothing is requested twice: a need belongs to only one open combined request, and its shortfall
-   stays there. Changing a need never puts anything on order a second time.
-5. Nobody is passed over for a need that's less urgent, or just as urgent and better supplied, and
-   nothing is left over while someone in the request is short.
+   stays there. Changing a need never puts anything on order a second time. What a site still lacks
+   after a loss is open again, in one request at most.
+5. When a shipment is shared out, nobody is passed over for a need that's less urgent, or just as
+   urgent and better supplied, and nothing is left over while someone in the request is short.
 6. A delivery, any use of stock or an additional need counts once, however often and however late
    it's sent again.
 7. A place sees only its own records and those of the places under it, and acts only for itself.
+8. What a place has confirmed is never taken back from above.
+9. If nothing else has happened since, correcting a shipment to N leaves every site with what a
+   shipment of N would have given it.
 
 ## Other rules
 - Urgency comes strictly first: a need gets nothing until every more urgent one in the same request
@@ -36,8 +41,9 @@ None.
   never changes.
 - Rounding is carried upward: a region adds up what its districts asked for, rounding included, and
   rounds again.
-- A lower request counts for what it asked, less what its sites have received or withdrawn since.
-  `asked` and `from_stock` record the moment of combining, and later stock fills are shipments.
+- A lower request counts for its `unmet` plus its `rounding`, even if a loss has made that more than
+  it asked. `asked` and `from_stock` record the moment of combining, and later stock fills are
+  shipments.
 - While a request is held by a higher one, it can't be closed or take a delivery (409
   `already_combined`), since those goods are counted above. Its office can still fill it from stock.
 - A shortfall can be combined again only once its request is closed.
@@ -46,10 +52,25 @@ None.
   `more_than_needed`). The service keeps no inventory.
 - A delivery may be more than was asked for, even to a filled request. What's left over stays with
   the office that recorded it. A closed request takes no goods (409 `closed`).
-- After a day, a shipment's key still gets the first reply, or 409 `key_reused` if it's sent with
-  another shipment. A repeat of combining with stock then gets a 409.
+- A repeat of a shipment with its key gets it as first answered for a day, and then as it now stands,
+  and restores nothing. That key with another shipment gets 409 `key_reused`. After a day, a repeat
+  of combining with stock gets a 409.
 - For its first day, a key's repeat has to have the same body, byte for byte, or gets 409 `key_reused`.
-- Units count as received once they're on a list, and a shipment can't be undone.
+- Units count as received once they're on a list, until a receipt takes them back.
+- A place can send a receipt at any time, even after closing. It can repeat or lower it, but never
+  raise it (409 `more_than_due`).
+- A receipt takes units back until the sites at or under the place hold no more of that shipment than
+  arrived. So a loss that's already reported lower down isn't counted again, even if it was another.
+- The recording office's receipt counts what's left over too, and takes that first. A lower place's
+  loss isn't made good from it.
+- Each unit comes off the least urgent need, then the one with the smallest unmet fraction once it has
+  lost that unit, then the newest. Needs are judged as they now stand, and a withdrawn one as if it
+  weren't. None loses more than it holds of that shipment.
+- A receipt takes nothing at or under a lower place that's confirmed, and gets 409 `already_confirmed`
+  if the rest isn't enough.
+- What a need loses is unmet again in every request that holds it now, or else it's waiting. A
+  withdrawn need stays withdrawn. Closed requests and other shipments don't change.
+- An entry's `missing` goes by the needs that it served then, whichever request holds them now.
 - A distribution list has an entry for each need or request that was short, even if it gets nothing.
   An office whose sites lacked nothing gets no list, unless it recorded the shipment.
 - While a place's write is being saved, those over it and under it wait to write about the same item.
