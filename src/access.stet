@@ -267,3 +267,12 @@ pub fn OfficeTurn.handovers_under(self) -> sql.Writable<Handovers, sql.Everyone>
 pub fn Viewer.handovers(self) -> sql.Rows<Handovers> {
   Handovers.rows().where("office_id in (select place.id from {@places()})").read_only()
 }
+
+// ## Consignments
+
+pub type Consignments {}
+Consignments is tables.Shared { name = "consignment" }
+
+pub fn Viewer.consignments(self) -> sql.Rows<Consignments> {
+  Consignments.rows().where("place_id in (select place.id from {@places()})").read_only()
+}

@@ -71,10 +71,13 @@ const filtered: List<Text> = [
   "/requests?office_id=3",
   "/requests?status=open",
   "/distribution-lists?office_id=3",
+  "/consignments?place_id=6",
+  "/consignments?is_confirmed=false",
   "/needs?limit=1",
   "/requests?limit=1",
   "/shipments?limit=1",
   "/distribution-lists?limit=1",
+  "/consignments?limit=1",
 ]
 
 test "no reply tells one district what another asked for or was sent" {

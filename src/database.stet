@@ -302,5 +302,49 @@ pub Migrations is db.Schema {
 
     // `shipment_counts_once` can't know a repeat that has no key.
     db_rules.on_insert("shipment_has_a_key", "shipment", "new.key_hash is not null"),
+
+    // A consignment is one place's part of a shipment. The database adds them as the shipment is
+    // committed, so that none is missed if an older build is still recording shipments.
+    db.step(
+      "create_consignment",
+      """
+        create table consignment (
+          id bigserial primary key,
+          shipment_id bigint not null references shipment,
+          place_id bigint not null references place,
+          item_id bigint not null,
+          units bigint not null check (units > 0),
+          due bigint not null,
+          is_confirmed boolean not null default false,
+          constraint never_more_due check (due between 0 and units),
+          unique (shipment_id, place_id));
+        create index consignment_by_place on consignment (place_id, id);
+
+        create function consign(goods shipment) returns void language sql
+        set enable_seqscan = off as $$
+          insert into consignment (shipment_id, place_id, item_id, units, due)
+          select goods.id, place_id, goods.item_id, units, units
+          from (select goods.office_id, goods.quantity
+                union all
+                select to_id, sum(units) from handover
+                where shipment_id = goods.id and units > 0 group by to_id) sent (place_id, units)
+          order by place_id
+        $$;
+        create function consign_new_shipment() returns trigger language plpgsql as $$
+        begin
+          perform consign(new);
+          return null;
+        end $$;
+        create constraint trigger consign_new_shipment after insert on shipment
+          deferrable initially deferred for each row execute function consign_new_shipment()
+        """,
+    ),
+    db.step(
+      "consign_old_shipments",
+      """
+        select consign(shipment) from shipment
+        where not exists (select 1 from consignment where shipment_id = shipment.id) order by id
+        """,
+    ),
   ]
 }

@@ -12,6 +12,7 @@ import server/http
 import ./access { Role }
 import ./changing
 import ./combining
+import ./consignments
 import ./database
 import ./distribution
 import ./ending
@@ -30,6 +31,7 @@ fn add_routes(edit router: http.Router<Text>) {
   requests.add_routes(edit router)
   shipments.add_routes(edit router)
   distribution.add_routes(edit router)
+  consignments.add_routes(edit router)
   ending.add_routes(edit router)
   router.health("/healthz", () => true)
 }

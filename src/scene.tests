@@ -191,3 +191,36 @@ pub fn create_ladder() -> List<Rung> {
 
   rungs
 }
+
+// The rows of a build that had no consignments. Region 1 is over district 2, whose sites 3, 4 and 5
+// need 40, 20 and 5, the last as routine. Each need is in a request of its own, and the region's
+// request 4 holds all three. It has had a delivery of 30.
+const old_delivery: Sql = """
+  do $$ begin
+    insert into item (name, carton_size) values ('blanket', 1);
+    insert into place (name, kind, office_id, above) values
+      ('region', 'office', null, array[]::bigint[]), ('north', 'office', 1, array[1]),
+      ('school', 'site', 2, array[1, 2]), ('gym', 'site', 2, array[1, 2]),
+      ('hall', 'site', 2, array[1, 2]);
+    insert into request (office_id, item_id, parent_id, combined, from_stock, carton_size, asked,
+      rounding, unmet, lines_in_all) values
+      (2, 1, 4, 40, 0, 1, 40, 0, 20, 1), (2, 1, 4, 20, 0, 1, 20, 0, 10, 1),
+      (2, 1, 4, 5, 0, 1, 5, 0, 5, 1), (1, 1, null, 65, 0, 1, 65, 0, 35, 6);
+    insert into need (site_id, item_id, urgency, quantity, received, request_id) values
+      (3, 1, 'urgent', 40, 20, 1), (4, 1, 'urgent', 20, 10, 2), (5, 1, 'routine', 5, 0, 3);
+    insert into line (request_id, place_id, need_id, part_id, quantity) values
+      (1, 3, 1, null, 40), (2, 4, 2, null, 20), (3, 5, 3, null, 5),
+      (4, 2, null, 1, 40), (4, 2, null, 2, 20), (4, 2, null, 3, 5);
+    insert into shipment (request_id, office_id, item_id, source, quantity, distributed, left_over,
+      key_hash) values (4, 1, 1, 'delivery', 30, 30, 0, 'key');
+    insert into distribution_list (shipment_id, office_id, item_id, units) values
+      (1, 1, 1, 30), (1, 2, 1, 30);
+    insert into handover (shipment_id, office_id, to_id, need_id, part_id, units, still_unmet) values
+      (1, 2, 3, 1, null, 20, 20), (1, 2, 4, 2, null, 10, 10), (1, 2, 5, 3, null, 0, 5),
+      (1, 1, 2, null, 1, 20, 20), (1, 1, 2, null, 2, 10, 10), (1, 1, 2, null, 3, 0, 5);
+  end $$
+  """
+
+pub fn with_old_delivery(scene: fn()) {
+  test_db.run(main.main, database.Migrations.steps[..22], inserts: [old_delivery], scene)
+}
