@@ -92,9 +92,10 @@ fn all_as_shared(short: [Need]) -> List<sharing.Need> { short.map(need => as_sha
 
 fn as_shared(need: Need) -> sharing.Need {
   claim result.urgency == need.urgency
-  claim result.quantity == need.quantity and result.unmet == need.unmet
+  claim result.quantity == need.quantity and result.unmet == need.unmet == result.most
 
-  sharing.Need { urgency: need.urgency, quantity: need.quantity, unmet: need.unmet }
+  Need { urgency, quantity, unmet, .. } = need
+  sharing.Need { urgency, quantity, unmet, most: unmet }
 }
 
 fn as_holder(request: Request) -> Holder {

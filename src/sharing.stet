@@ -10,7 +10,9 @@
 
 import ./units { Quantity, Total, Units, Urgency }
 
-pub data Need { urgency: Urgency, quantity: Quantity, unmet: Units } where unmet <= quantity
+// `most` is the largest share that it may have. Of a new shipment, that's all that it lacks.
+pub data Need { urgency: Urgency, quantity: Quantity, unmet: Units, most: Units }
+  where most <= unmet <= quantity
 
 // There's a share for each need, in the same order.
 pub data Division { shares: List<Units>, left_over: Total }
@@ -25,15 +27,15 @@ type Level = Int where 0 <= it <= top_level
 pub fn divide(quantity: Total, needs: [Need]) -> Division {
   claim result.shares.size == needs.size
   claim result.shares.sum() + result.left_over == quantity
-  claim every at, need in needs { result.shares[at] <= need.unmet }
+  claim every at, need in needs { result.shares[at] <= need.most }
 
-  // Nothing is held back while someone is short.
-  claim every at, need in needs { result.left_over == 0 or result.shares[at] == need.unmet }
+  // Nothing is held back while someone may have more.
+  claim every at, need in needs { result.left_over == 0 or result.shares[at] == need.most }
 
   // No unit goes to one need while another has a better right to it.
   claim every served, a in needs {
     every waiting, b in needs {
-      if result.shares[served] > 0 and result.shares[waiting] < b.unmet {
+      if result.shares[served] > 0 and result.shares[waiting] < b.most {
         comes_first(
           a,
           a.unmet - result.shares[served] + 1,
@@ -47,7 +49,7 @@ pub fn divide(quantity: Total, needs: [Need]) -> Division {
 
   wanted = units_above(needs, 0)
   if wanted <= quantity {
-    return Division { shares: needs.map(need => need.unmet), left_over: quantity - wanted }
+    return Division { shares: needs.map(need => need.most), left_over: quantity - wanted }
   }
 
   level = lowest_level(quantity, needs)
@@ -79,7 +81,7 @@ pub fn divide(quantity: Total, needs: [Need]) -> Division {
 
   prove every served, a in needs {
     every waiting, b in needs {
-      if shares[served] > 0 and shares[waiting] < b.unmet {
+      if shares[served] > 0 and shares[waiting] < b.most {
         comes_first(
           a,
           a.unmet - shares[served] + 1,
@@ -119,12 +121,12 @@ fn lowest_level(quantity: Total, needs: [Need]) -> Level {
 
 fn units_above(needs: [Need], level: Level) -> Int { needs.sum(need => need.units_above(level)) }
 
-// How many units it takes to cut this need down to `level`.
+// How many units it takes to cut this need down to `level`, or as near as it may go.
 fn Need.units_above(self, level: Level) -> Units {
   height = level - @urgency.rank * levels_per_urgency
-  if height <= 0 { return @unmet }
+  if height <= 0 { return @most }
   below = i128(height) * @quantity / levels_per_urgency
-  if below >= @unmet { 0 } else { @unmet - Int(below) }
+  if below >= @unmet { 0 } else { min(@unmet - Int(below), @most) }
 }
 
 // ## Why cutting at a level follows the rule
@@ -169,7 +171,7 @@ proof fn cutting_is_fair(
 ) {
   require level > 0,
     0 < a_share <= a.units_above(level - 1),
-    b.units_above(level) <= b_share < b.unmet
+    b.units_above(level) <= b_share < b.most
   require is_a_earlier or b_share == b.units_above(level - 1) or a_share == a.units_above(level)
   claim comes_first(a, a.unmet - a_share + 1, b, b.unmet - b_share, is_a_earlier)
 
@@ -187,6 +189,7 @@ proof fn cutting_is_fair(
 pub spec fn is_lowered(before: Need, after: Need) -> Bool {
   after.urgency == before.urgency
     and after.quantity <= before.quantity
+    and after.most <= before.most
     and after.quantity - after.unmet == before.quantity - before.unmet
 }
 

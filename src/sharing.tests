@@ -1,5 +1,5 @@
 fn need(quantity: Quantity, unmet: Units, urgency: Urgency = :routine) -> Need {
-  Need { urgency, quantity, unmet }
+  Need { urgency, quantity, unmet, most: unmet }
 }
 
 test "equally urgent needs end up with the same fraction unmet" {
@@ -25,6 +25,12 @@ test "what nobody needs is left over" {
   expect divide(7, []) == Division { shares: [], left_over: 7 }
 }
 
+test "what one need may not have goes to the next" {
+  needs = [Need { ..need(10, 10, :critical), most: 3 }, Need { ..need(10, 10), most: 4 }]
+  expect divide(5, needs) == Division { shares: [3, 2], left_over: 0 }
+  expect divide(9, needs) == Division { shares: [3, 4], left_over: 2 }
+}
+
 test "the closest fractions of the largest needs are told apart" {
   most = units.max_quantity
   expect divide(1, [need(most - 1, most - 2), need(most, most - 1)]).shares == [0, 1]
@@ -37,7 +43,7 @@ fn one_at_a_time(quantity: Int, needs: [Need]) -> List<Int> {
   for _ in 0..quantity {
     var best: Int? = none
     for at, candidate in needs {
-      if unmet[at] == 0 { continue }
+      if candidate.unmet - unmet[at] == candidate.most { continue }
       so_far = best else at
       lead = candidate.urgency.rank - needs[so_far].urgency.rank
       is_shorter = unmet[at] * needs[so_far].quantity > unmet[so_far] * candidate.quantity
@@ -70,8 +76,12 @@ test "two shipments leave everyone where one of the same total would" (
   needs: List<Need>,
 ) {
   earlier = divide(first, needs).shares
-  rest =
-    List.filled_by(needs.size, at => Need { ..needs[at], unmet: needs[at].unmet - earlier[at] })
+  rest = List.filled_by(needs.size, at => Need {
+    ..needs[at],
+    unmet: needs[at].unmet - earlier[at],
+    most: needs[at].most - earlier[at],
+  })
+
   later = divide(second, rest).shares
   for at, share in divide(first + second, needs).shares { expect share == earlier[at] + later[at] }
 }
