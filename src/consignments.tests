@@ -66,5 +66,6 @@ test "a delivery that an older build recorded has its consignments" {
     expect column(found, "place_id") == [1, 2, 3, 4]
     expect column(found, "units") == [30, 30, 20, 10] and column(found, "due") == [30, 30, 20, 10]
     expect column(found, "item_id") == [1, 1, 1, 1]
+    expect column(admin().get("/shipments"), "missing") == [0]
   })
 }

@@ -346,5 +346,95 @@ pub Migrations is db.Schema {
         where not exists (select 1 from consignment where shipment_id = shipment.id) order by id
         """,
     ),
+
+    // What receipts have taken back is `missing`. A shipment's `distributed` and `left_over` fall
+    // by that much, but lists and handovers keep their `units`.
+    db.step(
+      "add_shipment_missing",
+      """
+        alter table shipment add column missing bigint not null default 0,
+          drop constraint nothing_is_lost,
+          add constraint nothing_is_lost check (distributed + left_over + missing = quantity)
+        """,
+    ),
+    db.step(
+      "add_list_missing",
+      "alter table distribution_list add column missing bigint not null default 0",
+    ),
+    db.step(
+      "add_handover_missing",
+      """
+        alter table handover add column missing bigint not null default 0,
+          add constraint loses_only_what_it_got check (missing between 0 and units)
+        """,
+    ),
+    db_rules.on_insert("shipment_starts_whole", "shipment", "new.missing = 0"),
+    db_rules.on_update(
+      "shipment_only_loses",
+      "shipment",
+      """
+        new.quantity = old.quantity
+          and new.distributed <= old.distributed and new.left_over <= old.left_over
+        """,
+    ),
+
+    // Each of these five takes over from a rule that allowed for no losses.
+    db_rules.always(
+      "sites_hold_what_is_distributed",
+      "shipment",
+      """
+        (select shipment.distributed = coalesce(sum(handover.units - handover.missing), 0)
+           and shipment.missing >= coalesce(sum(handover.missing), 0)
+         from handover where handover.shipment_id = shipment.id and handover.need_id is not null)
+        """,
+    ),
+    db_rules.drop("sites_get_what_is_distributed"),
+    db_rules.always(
+      "office_passes_on_what_it_has",
+      "distribution_list",
+      """
+        (units, missing) =
+          (select coalesce(sum(given.units), 0), coalesce(sum(given.missing), 0) from handover given
+           where given.shipment_id = distribution_list.shipment_id
+             and given.office_id = distribution_list.office_id)
+        and units - missing = (select coalesce(sum(got.units - got.missing), 0) from handover got
+                               where got.shipment_id = distribution_list.shipment_id
+                                 and got.to_id = distribution_list.office_id)
+          + (select coalesce(sum(shipment.distributed), 0) from shipment
+             where shipment.id = distribution_list.shipment_id
+               and shipment.office_id = distribution_list.office_id)
+        """,
+    ),
+    db_rules.drop("office_passes_on_what_it_gets"),
+    db_rules.always(
+      "received_adds_up_after_losses",
+      "need",
+      """
+        received =
+          (select coalesce(sum(units - missing), 0) from handover where handover.need_id = need.id)
+        """,
+    ),
+    db_rules.drop("received_adds_up"),
+    db_rules.on_update(
+      "need_gets_no_more_than_it_lacks",
+      "need",
+      """
+        new.received - old.received <= old.unmet and new.quantity <= old.quantity
+          and (new.is_withdrawn or not old.is_withdrawn)
+        """,
+    ),
+    db_rules.drop("need_gets_only_what_it_lacks"),
+    db_rules.on_update(
+      "handover_only_loses",
+      "handover",
+      """
+        new.missing > old.missing
+          and (new.id, new.shipment_id, new.office_id, new.to_id, new.need_id, new.part_id,
+               new.units, new.still_unmet)
+            is not distinct from (old.id, old.shipment_id, old.office_id, old.to_id, old.need_id,
+               old.part_id, old.units, old.still_unmet)
+        """,
+    ),
+    db_rules.drop("handover_is_final"),
   ]
 }

@@ -1,7 +1,7 @@
 // Writes shipments straight to the database, as a faulty route might. All of their totals add up.
 import keys
 import server/scenarios
-import ./scene { Combining, World, create_item, create_world, refusal, with_server }
+import ./scene { Combining, World, column, create_item, create_world, refusal, with_server }
 
 with scenarios
 with Keys, keys.KeyChecks = scene.test_keys()
@@ -79,7 +79,7 @@ test "the database gives nothing to a need that's withdrawn" {
   with_server(() => {
     world = set_up()
     _ = world.gym.withdraw(1)
-    expect Forgery { still_unmet: 0 }.refusal().contains("need_gets_only_what_it_lacks")
+    expect Forgery { still_unmet: 0 }.refusal().contains("need_gets_no_more_than_it_lacks")
     in_name_only = Forgery { units: 0, still_unmet: 0, left_over: 1 }
     expect in_name_only.refusal().contains("handover_follows_the_links")
     expect world.received() == [0, 0, 0]
@@ -90,9 +90,10 @@ test "the database doesn't let a need grow, or come back once it's withdrawn" {
   with_server(() => {
     world = create_world()
     _ = world.gym.ask(world.blankets, 10)
-    expect refusal("update need set quantity = 11").contains("need_gets_only_what_it_lacks")
+    expect refusal("update need set quantity = 11").contains("need_gets_no_more_than_it_lacks")
     _ = world.gym.withdraw(1)
-    expect refusal("update need set is_withdrawn = false").contains("need_gets_only_what_it_lacks")
+    expect refusal("update need set is_withdrawn = false")
+      .contains("need_gets_no_more_than_it_lacks")
   })
 }
 
@@ -110,7 +111,7 @@ test "the database gives goods only to a need in the shipment's request, and at 
     }
 
     expect Forgery {}.refusal() == "it was accepted"
-    expect refusal("update handover set to_id = {world.school.id}").contains("handover_is_final")
+    expect refusal("update handover set to_id = {world.school.id}").contains("handover_only_loses")
   })
 }
 
@@ -170,5 +171,64 @@ test "the database takes a shipment only from its request's office, and until th
     expect surplus_at(world.north.id) == "it was accepted"
     _ = world.north.close(1)
     expect surplus_at(world.north.id).contains("shipment_fits_its_request")
+  })
+}
+
+// How many units of the gym's each table counts as lost.
+data Correction {
+  shipment: Int = 1,
+  list: Int = 1,
+  entry: Int = 1,
+  need: Int = 1,
+  request: Int = 1,
+}
+
+fn Correction.of(lost: Int) -> Correction {
+  Correction { shipment: lost, list: lost, entry: lost, need: lost, request: lost }
+}
+
+fn Correction.refusal(self) -> Text {
+  refusal("""
+    with shipped as (
+      update shipment set distributed = distributed - {@shipment}, missing = missing + {@shipment}),
+    listed as (update distribution_list set missing = missing + {@list}),
+    handed as (update handover set missing = missing + {@entry} where {@entry} <> 0),
+    counted as (update need set received = received - {@need} where id = 1)
+    update request set unmet = unmet + {@request} where id = 1
+    """)
+}
+
+test "the database has a loss counted everywhere, and never undone" {
+  with_server(() => {
+    world = set_up()
+    _ = world.north.deliver(1, 4)
+    expect Correction { shipment: 0 }.refusal().contains("sites_hold_what_is_distributed")
+    expect Correction { list: 0 }.refusal().contains("office_passes_on_what_it_has")
+    expect Correction { need: 0, request: 0 }.refusal().contains("received_adds_up")
+    expect Correction { request: 0 }.refusal().contains("unmet_adds_up")
+    expect Correction { entry: 5 }.refusal().contains("loses_only_what_it_got")
+
+    expect Correction.of(3).refusal() == "it was accepted"
+    expect Correction.of(-1).refusal().contains("only_loses")
+    expect world.received() == [1, 0, 0]
+    expect column(world.north.get("/shipments"), "missing") == [3]
+    list = world.north.get("/distribution-lists/1")
+    expect list.int_at("missing") == 3 and column(list, "missing", "entries") == [3]
+  })
+}
+
+test "the database has nothing missing from a new shipment, and keeps its quantity" {
+  with_server(() => {
+    world = set_up()
+    expect refusal("""
+      insert into shipment
+        (request_id, office_id, item_id, source, quantity, distributed, left_over, missing, key_hash)
+      values (1, 2, 1, 'delivery', 5, 0, 0, 5, 'key')
+      """)
+      .contains("shipment_starts_whole")
+
+    _ = world.north.deliver(1, 12)
+    expect refusal("update shipment set quantity = 10, left_over = 0")
+      .contains("shipment_only_loses")
   })
 }

@@ -14,8 +14,15 @@ pub fn add_routes(edit router: http.Router<Text>) {
   router.query("GET /distribution-lists/:id", show_list)
 }
 
-// `units` is how many the office has to pass on.
-data Heading is Json, Row { id: Int, shipment_id: Int, office_id: Int, item_id: Int, units: Total }
+// The office has to pass on `units` less `missing`.
+data Heading is Json, Row {
+  id: Int,
+  shipment_id: Int,
+  office_id: Int,
+  item_id: Int,
+  units: Total,
+  missing: Total,
+}
 
 data Filter is http.Query { shipment_id: Int? = none, office_id: Int? = none }
 
@@ -33,6 +40,7 @@ data Entry is Json, Row {
   request_id: Int?,
   units: Total,
   still_unmet: Total,
+  missing: Total,
 }
 
 data WithEntries is Json { heading: format.Flat<Heading>, entries: List<Entry> }
@@ -40,7 +48,7 @@ data WithEntries is Json { heading: format.Flat<Heading>, entries: List<Entry> }
 fn show_list(viewer: Viewer, edit tx: Tx, id: Int) -> WithEntries {
   heading = error.found(tx.find<Heading>(viewer.lists(), id))
   entries = tx.all<Entry>("""
-    select to_id, place.name as to_name, need_id, part_id as request_id, units, still_unmet
+    select to_id, place.name as to_name, need_id, part_id as request_id, units, still_unmet, missing
     from {viewer.handovers()} join {viewer.places()} on place.id = handover.to_id
     where shipment_id = {heading.shipment_id} and handover.office_id = {heading.office_id}
     order by to_id, handover.id

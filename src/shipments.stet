@@ -35,6 +35,7 @@ pub data Shipment is Json, Row {
   quantity: Total,
   distributed: Total,
   left_over: Total,
+  missing: Total,
   recorded_at: Moment,
 }
 

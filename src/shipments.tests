@@ -260,9 +260,11 @@ test "the database refuses goods that appear or vanish" {
     _ = world.region.deliver(world.request_blankets().region, 60)
     expect refusal("update shipment set left_over = 1").contains("nothing_is_lost")
     expect refusal("update shipment set quantity = 61, distributed = 61")
-      .contains("sites_get_what_is_distributed")
+      .contains("shipment_only_loses")
+    expect refusal("update shipment set distributed = 59, missing = 1")
+      .contains("sites_hold_what_is_distributed")
     expect refusal("update handover set units = 29 where part_id = 1")
-      .contains("office_passes_on_what_it_gets")
+      .contains("office_passes_on_what_it_has")
     moved: Sql = "update need set received = case id when 1 then 23 else 7 end where id < 3"
     expect refusal(moved).contains("received_adds_up")
     expect refusal("update need set received = quantity + 1").contains("never_too_much")
