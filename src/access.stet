@@ -72,17 +72,33 @@ pub Office is verbs.Caller<Text> {
   }
 }
 
+// A site or an office.
+pub check Place { id: Int }
+
+pub Place is verbs.Caller<Text> {
+  checks = ["place"]
+  fn admit(take by: SignedIn<Text>, _given: (), edit _tx: verbs.NoDatabase) -> Place {
+    if by.role == Int(Role.admin) {
+      fail error.forbidden("Only a site or an office may do that.")
+    }
+
+    Place { id: place_id(by) }
+  }
+}
+
 // ## Turns
 
 // A place changes one item's records in its turn, which lasts until the commit. No place over it or
 // under it has a turn for that item meanwhile, so what a handler has checked stays true. Places
-// beside it may, but all that they share is the `unmet` of the requests above, which they only
-// subtract from.
+// beside it may, but all that they share is totals in the rows above, which they only add to or
+// subtract from. So that they can't deadlock, they lock a shipment before its lists, and then
+// requests from the oldest to the newest.
 //
 // Only a turn gives the rows that a site or an office writes. Take one in each transaction, and use
 // it for that item alone.
 pub check SiteTurn { pub readonly site_id: Int }
 pub check OfficeTurn { pub readonly office_id: Int }
+pub check ReceiptTurn { pub readonly place_id: Int }
 
 pub fn Site.turn_for_item(self, edit tx: Tx, item_id: Int) -> SiteTurn {
   wait_for_turn(edit tx, @id, item_id)
@@ -105,6 +121,14 @@ pub fn Office.turn_for_request(self, edit tx: Tx, id: Int) -> OfficeTurn {
   item_id =
     tx.one<Int>("select item_id from {Requests.rows()} where id = {id} and office_id = {@id}")
   @turn_for_item(edit tx, error.found(item_id))
+}
+
+// It fails with 404 unless the consignment is the place's own.
+pub fn Place.turn_for_consignment(self, edit tx: Tx, id: Int) -> ReceiptTurn {
+  item_id =
+    tx.one<Int>("select item_id from {Consignments.rows()} where id = {id} and place_id = {@id}")
+  wait_for_turn(edit tx, @id, error.found(item_id))
+  ReceiptTurn { place_id: @id }
 }
 
 // Takes a shared lock for each office over the place, and then the place's own outright. Going from
@@ -138,6 +162,16 @@ pub fn places_for_admin(_: Staff<Text>) -> sql.Writable<Places, sql.Everyone> { 
 
 fn places_from(top: Int) -> sql.Rows<Places> {
   Places.rows().where("id = {top} or above @> array[{top}::bigint]").read_only()
+}
+
+// The place, those under it and those over it. What it loses is missing from all of their records.
+fn ReceiptTurn.places_in_line(self) -> sql.Rows<Places> {
+  Places.rows()
+    .where("""
+      id = {@place_id} or above @> array[{@place_id}::bigint]
+        or id = any(array(select unnest(place.above) from {Places.rows()} where place.id = {@place_id}))
+      """)
+    .read_only()
 }
 
 pub fn Viewer.places(self) -> sql.Rows<Places> {
@@ -184,6 +218,10 @@ pub fn OfficeTurn.needs_under(self) -> sql.Writable<Needs, sql.Everyone> {
   Needs.rows().where("site_id in (select place.id from {places_from(@office_id)})")
 }
 
+pub fn ReceiptTurn.needs_under(self) -> sql.Writable<Needs, sql.Everyone> {
+  Needs.rows().where("site_id in (select place.id from {places_from(@place_id)})")
+}
+
 // ## Combined requests
 
 pub type Requests {}
@@ -218,6 +256,10 @@ pub fn OfficeTurn.requests_over(self) -> sql.Writable<Requests, sql.Everyone> {
   requests_over(@office_id)
 }
 
+pub fn ReceiptTurn.requests(self) -> sql.Writable<Requests, sql.Everyone> {
+  Requests.rows().where("office_id in (select place.id from {@places_in_line()})")
+}
+
 pub fn Viewer.requests(self) -> sql.Rows<Requests> {
   Requests.rows().where("office_id in (select place.id from {@places()})").read_only()
 }
@@ -227,6 +269,10 @@ Lines is tables.Shared { name = "line" }
 
 pub fn OfficeTurn.lines(self) -> sql.Writable<Lines, sql.Everyone> {
   Lines.rows().where("request_id in (select request.id from {@own_requests()})")
+}
+
+pub fn ReceiptTurn.lines(self) -> sql.Rows<Lines> {
+  Lines.rows().where("place_id in (select place.id from {@places_in_line()})").read_only()
 }
 
 pub fn Viewer.lines(self) -> sql.Rows<Lines> {
@@ -242,6 +288,10 @@ pub fn OfficeTurn.shipments(self) -> sql.Writable<Shipments, sql.Everyone> {
   Shipments.rows().where("office_id = {@office_id}")
 }
 
+pub fn ReceiptTurn.shipments(self) -> sql.Writable<Shipments, sql.Everyone> {
+  Shipments.rows().where("office_id in (select place.id from {@places_in_line()})")
+}
+
 pub fn Viewer.shipments(self) -> sql.Rows<Shipments> {
   Shipments.rows().where("office_id in (select place.id from {@places()})").read_only()
 }
@@ -251,6 +301,10 @@ Lists is tables.Shared { name = "distribution_list" }
 
 pub fn OfficeTurn.lists_under(self) -> sql.Writable<Lists, sql.Everyone> {
   Lists.rows().where("office_id in (select place.id from {places_from(@office_id)})")
+}
+
+pub fn ReceiptTurn.lists(self) -> sql.Writable<Lists, sql.Everyone> {
+  Lists.rows().where("office_id in (select place.id from {@places_in_line()})")
 }
 
 pub fn Viewer.lists(self) -> sql.Rows<Lists> {
@@ -264,6 +318,10 @@ pub fn OfficeTurn.handovers_under(self) -> sql.Writable<Handovers, sql.Everyone>
   Handovers.rows().where("office_id in (select place.id from {places_from(@office_id)})")
 }
 
+pub fn ReceiptTurn.handovers(self) -> sql.Writable<Handovers, sql.Everyone> {
+  Handovers.rows().where("to_id in (select place.id from {@places_in_line()})")
+}
+
 pub fn Viewer.handovers(self) -> sql.Rows<Handovers> {
   Handovers.rows().where("office_id in (select place.id from {@places()})").read_only()
 }
@@ -271,7 +329,15 @@ pub fn Viewer.handovers(self) -> sql.Rows<Handovers> {
 // ## Consignments
 
 pub type Consignments {}
-Consignments is tables.Shared { name = "consignment" }
+
+Consignments is tables.Shared {
+  name = "consignment"
+  fixed = ["shipment_id", "place_id", "item_id", "units"]
+}
+
+pub fn ReceiptTurn.consignments_under(self) -> sql.Writable<Consignments, sql.Everyone> {
+  Consignments.rows().where("place_id in (select place.id from {places_from(@place_id)})")
+}
 
 pub fn Viewer.consignments(self) -> sql.Rows<Consignments> {
   Consignments.rows().where("place_id in (select place.id from {@places()})").read_only()

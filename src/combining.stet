@@ -63,7 +63,7 @@ fn Member.of_part(part: Request) -> Member {
   }
 }
 
-// What it asked for, less all that its sites have received or withdrawn since.
+// After a loss, this can be more than it asked for.
 fn Member.outstanding(self) -> Int { @unmet + @rounding }
 
 data NewLine is Row { request_id: Int, place_id: Int, need_id: Int?, part_id: Int?, quantity: Int }

@@ -19,6 +19,7 @@ import ./ending
 import ./items
 import ./needs
 import ./places
+import ./receipts
 import ./requests
 import ./shipments
 
@@ -32,6 +33,7 @@ fn add_routes(edit router: http.Router<Text>) {
   shipments.add_routes(edit router)
   distribution.add_routes(edit router)
   consignments.add_routes(edit router)
+  receipts.add_routes(edit router)
   ending.add_routes(edit router)
   router.health("/healthz", () => true)
 }

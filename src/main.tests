@@ -26,7 +26,8 @@ fn set_up_region(name: Str) -> Customer {
   other = district.combine(Combining { item_id, need_ids: [site.ask(item_id, 3)] }).int_at("id")
   whole =
     region.combine(Combining { item_id, request_ids: [part, other], carton_size: 5 }).int_at("id")
-  _ = region.deliver(whole, 2)
+  delivery = region.deliver(whole, 4).int_at("id")
+  _ = district.confirm(delivery, 3)
   _ = district.fill(part, 1)
   _ = site.change(first, 8, "critical")
   _ = site.withdraw(site.ask(item_id, 2))

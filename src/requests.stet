@@ -9,6 +9,7 @@ import server/row
 import server/verbs { Verbs }
 import ./access { OfficeTurn, Requests, Viewer }
 import ./needs { Need }
+import ./tally { Tally }
 import ./units { CartonSize, Paging, Total }
 
 pub fn add_routes(edit router: http.Router<Text>) {
@@ -74,6 +75,27 @@ pub fn reduce_unmet(
     )
     next = row.required(reduced).parent_id
   }
+}
+
+data Link is Row { id: Int, parent_id: Int? }
+
+// Adds each amount to what's unmet in its request, and in every request above that holds that one.
+pub fn raise_unmet(edit tx: Tx, rows: sql.Writable<Requests, sql.Everyone>, amounts: Tally) {
+  var parents = Map<Int, Int>(), level = amounts.columns().0
+  while not level.is_empty() {
+    links = tx.all<Link>("select id, parent_id from {rows} where id = any({level})")
+    for link in links { parents[link.id] = link.parent_id else continue }
+    level = links.filter_map(link => link.parent_id).filter(id => not parents.has(id))
+  }
+
+  (ids, raised) = amounts.with_holders(parents).columns()
+
+  // An update takes its rows in no fixed order, and the place beside this one may want them too.
+  _ = tx.all<Int>("select id from {rows} where id = any({ids}) order by id for no key update")
+  tx.execute("""
+    update {rows} set unmet = unmet + ({raised}::bigint[])[width_bucket(id, {ids}::bigint[])]
+    where id = any({ids})
+    """)
 }
 
 // `waiting_at` picks those that an office could combine now.

@@ -172,6 +172,19 @@ pub fn Party.change(self, need_id: Int, quantity: Int? = none, urgency: Str? = n
   @client.post("/needs/{need_id}/change", body.finish())
 }
 
+// This place's own consignment of a shipment, as it's listed.
+pub fn Party.consignment(self, shipment_id: Int) -> Reply {
+  @get("/consignments?shipment_id={shipment_id}&place_id={@id}")
+}
+
+pub fn Party.send_receipt(self, consignment_id: Int, arrived: Int) -> Reply {
+  @post("/consignments/{consignment_id}/receipt", json.object().put("arrived", arrived).finish())
+}
+
+pub fn Party.confirm(self, shipment_id: Int, arrived: Int) -> Reply {
+  @send_receipt(@consignment(shipment_id).int_at("items.0.id"), arrived)
+}
+
 // An office, its one site, that site's need and the office's request.
 pub data Rung { office: Party, site: Party, need_id: Int, request_id: Int }
 
