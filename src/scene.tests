@@ -34,7 +34,10 @@ pub data Party { id: Int, client: TestClient }
 fn create_party(name: Str, kind: Str, office: Party?) -> Party {
   var body = json.object().put("name", name).put("kind", kind)
   if office is some(over) { body = body.put("office_id", over.id) }
-  id = admin().post("/places", body.finish()).int_at("id")
+  sign_in_as(name, admin().post("/places", body.finish()).int_at("id"))
+}
+
+pub fn sign_in_as(name: Str, id: Int) -> Party {
   Party { id, client: with_token(name, admin().post("/places/{id}/token", "").text_at("token")) }
 }
 
