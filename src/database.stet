@@ -436,5 +436,34 @@ pub Migrations is db.Schema {
         """,
     ),
     db_rules.drop("handover_is_final"),
+
+    // A shipment only loses, so this need only be checked as a receipt is saved. As one of db_rules
+    // it would also run for each new handover, which adds a second to the largest delivery.
+    db.step(
+      "nobody_holds_more_than_arrived",
+      """
+        create function check_receipt() returns trigger language plpgsql
+        set enable_seqscan = off as $$
+        begin
+          if new.due >= (select coalesce(sum(units - missing), 0) from handover
+                         where shipment_id = new.shipment_id and to_id = new.place_id)
+            + (select case when office_id = new.place_id then distributed + left_over else 0 end
+               from shipment where id = new.shipment_id)
+          then
+            return null;
+          end if;
+
+          raise using errcode = '23R01', constraint = 'nobody_holds_more_than_arrived';
+        end $$;
+        create constraint trigger nobody_holds_more_than_arrived after update on consignment
+          deferrable initially deferred for each row when (new.is_confirmed)
+          execute function check_receipt()
+        """,
+    ),
+    db_rules.on_update(
+      "receipt_is_never_raised",
+      "consignment",
+      "new.due <= old.due and (new.is_confirmed or not old.is_confirmed)",
+    ),
   ]
 }

@@ -64,6 +64,7 @@ test "the database accepts a true shipment, whoever writes it" {
     expect Forgery {}.refusal() == "it was accepted"
     expect Forgery { units: 8, still_unmet: 0, left_over: 3 }.refusal() == "it was accepted"
     expect world.received() == [10, 0, 0]
+    expect column(world.north.get("/consignments"), "units") == [2, 2, 11, 8]
   })
 }
 
@@ -230,5 +231,22 @@ test "the database has nothing missing from a new shipment, and keeps its quanti
     _ = world.north.deliver(1, 12)
     expect refusal("update shipment set quantity = 10, left_over = 0")
       .contains("shipment_only_loses")
+  })
+}
+
+test "the database lets no place hold more than arrived, and no receipt be raised or undone" {
+  with_server(() => {
+    world = set_up()
+    _ = world.north.deliver(1, 12)
+    for place in [world.north, world.gym] {
+      expect refusal(
+        "update consignment set due = due - 1, is_confirmed = true where place_id = {place.id}"
+      ).contains("nobody_holds_more_than_arrived")
+    }
+
+    _ = world.gym.confirm(1, 5)
+    expect refusal("update consignment set due = units").contains("receipt_is_never_raised")
+    expect refusal("update consignment set is_confirmed = false")
+      .contains("receipt_is_never_raised")
   })
 }
