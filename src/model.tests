@@ -51,7 +51,10 @@ data Rolling { desk: Desk, good: Good, carton_size: Count? = none, from_stock: C
 
 data Changing { quantity: Count? = none, hurry: Hurry? = none }
 
-// A Count that picks a need or a request goes round those that there are.
+// How many fewer arrive than are due.
+type Shortage = Int where -1 <= it <= 20
+
+// A Count that picks a need, a request or a consignment goes round those that there are.
 type Step =
   | ask(Asking)
   | ask_again(Count)
@@ -61,6 +64,7 @@ type Step =
   | close(Count)
   | withdraw(Count)
   | change(Count, Changing)
+  | confirm(Count, Shortage)
   | crash
   | days_pass
 
@@ -86,12 +90,35 @@ data Bundle {
   lacked_when_closed: Int? = none,
 }
 
+// An entry as it was listed, and the wants that it served.
+data Listed { desk: Desk, entry: Entry, want_ids: List<Int> }
+
+// A shipment. `got` and `lost` have an amount for each want that there was at the time.
+data Parcel {
+  desk: Desk,
+  quantity: Int,
+  left_over: Int,
+  got: List<Int>,
+  lost: List<Int>,
+  listed: List<Listed>,
+}
+
+data Consignment is Json {
+  shipment_id: Int,
+  place_id: Int,
+  item_id: Int,
+  units: Int,
+  due: Int,
+  is_confirmed: Bool,
+}
+
 data Model {
   offices: List<Party> = [],
   sites: List<Party> = [],
   wants: List<Want> = [],
   bundles: List<Bundle> = [],
-  shipments: Int = 0,
+  parcels: List<Parcel> = [],
+  consignments: List<Consignment> = [],
 }
 
 fn Good.id(self) -> Int { Int(self) + 1 }
@@ -162,7 +189,14 @@ fn Model.hand_out(edit self, id: Int, quantity: Int) -> Int {
   0
 }
 
-data Entry is Json { to_id: Int, need_id: Int?, request_id: Int?, units: Int, still_unmet: Int }
+data Entry is Json {
+  to_id: Int,
+  need_id: Int?,
+  request_id: Int?,
+  units: Int,
+  still_unmet: Int,
+  missing: Int = 0,
+}
 
 // An office's list for a shipment to the request `id`, going by what changed since `before`.
 fn Model.entries(self, before: Model, id: Int, desk: Desk) -> List<Entry> {
@@ -182,6 +216,59 @@ fn Model.entries(self, before: Model, id: Int, desk: Desk) -> List<Entry> {
   }
 
   entries.sorted_by(entry => entry.to_id)
+}
+
+// The ids of the want's site, and of every office over that.
+fn Model.places_of(self, want_at: Int) -> List<Int> {
+  shelter = @wants[want_at].asking.shelter
+  [@site(shelter).id] + @offices_from(shelter.desk)
+}
+
+fn Model.offices_from(self, desk: Desk?) -> List<Int> {
+  first = desk else return []
+  [@office(first).id] + @offices_from(first.over)
+}
+
+// Takes back one unit at a time, and returns false if there's none left to take.
+fn Model.take_back(edit self, own: Consignment, arrived: Int) -> Bool {
+  parcel_at = own.shipment_id - 1
+  is_recorder = @office(@parcels[parcel_at].desk).id == own.place_id
+  under = List
+    .filled_by(@parcels[parcel_at].got.size, at => at)
+    .filter(at => @places_of(at).has(own.place_id))
+  loop {
+    Parcel { got, lost, left_over, .. } = copy @parcels[parcel_at]
+    kept = if is_recorder { left_over } else { 0 }
+    if kept + under.sum(at => got[at] - lost[at]) <= arrived { return true }
+    if kept > 0 {
+      @parcels[parcel_at].left_over -= 1
+      continue
+    }
+
+    exposed = under.filter(at => {
+      lost[at] < got[at] and @between(own, at).all(id => not @consignments[id - 1].is_confirmed)
+    })
+
+    next = exposed.min_by(at => {
+      want = @wants[at]
+      (Int(want.hurry), F64(want.quantity - want.received + 1) / F64(want.quantity), -at)
+    }) else return false
+
+    @parcels[parcel_at].lost[next] += 1
+    @wants[next].received -= 1
+    if not @wants[next].is_withdrawn { @wants[next].lacks += 1 }
+    for id in @between(own, next) { @consignments[id - 1].due -= 1 }
+  }
+}
+
+// The consignments that a want's units go through after `upper`.
+fn Model.between(self, upper: Consignment, want_at: Int) -> List<Int> {
+  places = @places_of(want_at)
+  lower = places[..places.find(upper.place_id) else panic("the want is at or under it")]
+  ids_where(@consignments, id => {
+    one = @consignments[id - 1]
+    one.shipment_id == upper.shipment_id and lower.has(one.place_id)
+  })
 }
 
 // ## The steps
@@ -295,20 +382,77 @@ fn Model.combine(edit self, rolling: Rolling) {
 fn Model.share(edit self, id: Int, quantity: Int) -> Int {
   before = copy self
   left = @hand_out(id, quantity)
-  @shipments += 1
-  nation = @office(:nation)
-  headings = nation.get("/distribution-lists?shipment_id={@shipments}")
+  got = List.filled_by(@wants.size, at => @wants[at].received - before.wants[at].received)
+  var listed = List<Listed>()
   for desk in Desk.all {
-    entries = @entries(before, id, desk)
+    for entry in @entries(before, id, desk) {
+      want_ids: List<Int> = match entry.need_id {
+        some(need_id) => [need_id]
+        none => @wants_in(entry.request_id else panic("it's for a need or a request"))
+      }
+
+      listed.push(Listed { desk, entry, want_ids })
+    }
+  }
+
+  Bundle { desk, good, .. } = @bundles[id - 1]
+  @parcels.push(Parcel { desk, quantity, left_over: left, lost: got.map(_ => 0), got, listed })
+  for place in @offices + @sites {
+    units = if place.id == @office(desk).id {
+      quantity
+    } else {
+      listed.sum(one => if one.entry.to_id == place.id { one.entry.units } else { 0 })
+    }
+
+    if units == 0 { continue }
+    @consignments.push(Consignment {
+      shipment_id: @parcels.size,
+      place_id: place.id,
+      item_id: good.id(),
+      units,
+      due: units,
+      is_confirmed: false,
+    })
+  }
+
+  @compare_lists(@parcels.size, good.id())
+  left
+}
+
+fn Model.compare_lists(self, shipment_id: Int, item_id: Int) {
+  parcel = @parcels[shipment_id - 1]
+  headings = @office(:nation).get("/distribution-lists?shipment_id={shipment_id}")
+  for desk in Desk.all {
+    entries = parcel.listed
+      .filter(one => one.desk == desk)
+      .map(one => Entry { ..one.entry, missing: one.want_ids.sum(id => parcel.lost[id - 1]) })
+
     at = column(headings, "office_id").find(@office(desk).id)
-    expect (at is none) == (entries.is_empty() and desk != @bundles[id - 1].desk)
+    expect (at is none) == (entries.is_empty() and desk != parcel.desk)
     list = @office(desk).get("/distribution-lists/{column(headings, "id")[at else continue]}")
     expect json.decode<List<Entry>>(list.json_at("entries")) == entries
     expect list.int_at("units") == entries.sum(entry => entry.units)
-    expect list.int_at("item_id") == @bundles[id - 1].good.id()
+    expect list.int_at("missing") == entries.sum(entry => entry.missing)
+    expect list.int_at("item_id") == item_id
+  }
+}
+
+fn Model.confirm(edit self, id: Int, shortage: Shortage) {
+  own = @consignments[id - 1]
+  arrived = max(own.due - shortage, 0)
+  reply = (@offices + @sites)[own.place_id - 1].send_receipt(id, arrived)
+  var after = copy self
+  if arrived > own.due {
+    expect why(reply) == (409, "more_than_due")
+  } else if not after.take_back(own, arrived) {
+    expect why(reply) == (409, "already_confirmed")
+  } else {
+    after.consignments[id - 1] = Consignment { ..own, due: arrived, is_confirmed: true }
+    expect json.decode<Consignment>(reply.body) == after.consignments[id - 1]
+    self = after
   }
 
-  left
+  @compare_lists(own.shipment_id, own.item_id)
 }
 
 fn Model.send(self, id: Int, quantity: Int, is_stock: Bool, key: Str) -> Reply {
@@ -318,7 +462,7 @@ fn Model.send(self, id: Int, quantity: Int, is_stock: Bool, key: Str) -> Reply {
 
 // Every shipment that's accepted is sent twice.
 fn Model.ship(edit self, id: Int, quantity: Int, is_stock: Bool) {
-  key = "shipment {@shipments + 1}"
+  key = "shipment {@parcels.size + 1}"
   reply = @send(id, quantity, is_stock, key)
   is_refused = if is_stock { quantity > @lacks(id) } else { @bundles[id - 1].parent is not none }
   if is_refused or @bundles[id - 1].lacked_when_closed is not none {
@@ -361,6 +505,9 @@ fn Model.run(edit self, step: Step) {
       @wants[at].is_withdrawn = true
     }
     :change(pick, changing) => @change(pick % @wants.size + 1, changing)
+    :confirm(pick, shortage) => {
+      @confirm(@consignments.size - (pick - 1) % @consignments.size, shortage)
+    }
     :crash => {
       kill()
       start([])
@@ -409,6 +556,14 @@ fn Model.request_view(self, id: Int) -> RequestView {
   RequestView { status, parent_id: parent, asked, rounding: asked - lacked_at_first, unmet }
 }
 
+data ShipmentView is Json { quantity: Int, distributed: Int, left_over: Int, missing: Int }
+
+fn Parcel.view(self) -> ShipmentView {
+  distributed = @got.sum() - @lost.sum()
+  missing = @quantity - distributed - @left_over
+  ShipmentView { quantity: @quantity, distributed, left_over: @left_over, missing }
+}
+
 fn Model.compare_records(self) {
   nation = @office(:nation)
   expect json.decode<List<NeedView>>(nation.get("/needs").json_at("items"))
@@ -416,6 +571,12 @@ fn Model.compare_records(self) {
 
   expect json.decode<List<RequestView>>(nation.get("/requests").json_at("items"))
     == List.filled_by(@bundles.size, at => @request_view(at + 1))
+
+  expect json.decode<List<ShipmentView>>(nation.get("/shipments").json_at("items"))
+    == @parcels.map(parcel => parcel.view())
+
+  expect json.decode<List<Consignment>>(nation.get("/consignments?limit=200").json_at("items"))
+    == @consignments
 }
 
 fn first_need(
@@ -447,13 +608,15 @@ const opening: List<Step> = [
 ]
 
 // Every run ends with the hall asking for less and the camp in more of a hurry, and then a
-// delivery. Days later, the hall sends its first call again.
+// delivery. Days later, the hall sends its first call again, and two places send short receipts.
 const ending: List<Step> = [
   :change(2, Changing { quantity: 10 }),
   :change(4, Changing { hurry: :urgent }),
   :deliver(1, 9),
   :days_pass,
   :ask_again(2),
+  :confirm(1, 1),
+  :confirm(6, 4),
 ]
 
 test "the server agrees with a plain model" (steps: Steps) {
