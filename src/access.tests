@@ -51,16 +51,20 @@ test "an office doesn't combine a request that skips the office in between" {
   })
 }
 
-// The hall asks, the south combines that, and part of it is delivered. Returns the shipment.
+// The hall asks, the south combines that, and part of it is delivered, of which some is lost.
+// Returns the shipment.
 fn World.supply_the_hall(self, quantity: Int, urgency: Str) -> Reply {
   need_id = @hall.ask(@blankets, quantity, urgency)
   south = @south.combine(Combining { need_ids: [need_id], from_stock: 1 }).int_at("id")
-  @south.deliver(south, quantity / 2)
+  shipment = @south.deliver(south, quantity / 2)
+  _ = @hall.confirm(shipment.int_at("id"), quantity / 3)
+  shipment
 }
 
 fn World.supply_the_gym(self) {
   need_id = @gym.ask(@blankets, 10)
   _ = @north.deliver(@north.combine(Combining { need_ids: [need_id] }).int_at("id"), 4)
+  _ = @gym.confirm(1, 3)
   _ = @gym.ask(@blankets, 3)
 }
 

@@ -27,7 +27,7 @@ fn set_up_region(name: Str) -> Customer {
   whole =
     region.combine(Combining { item_id, request_ids: [part, other], carton_size: 5 }).int_at("id")
   delivery = region.deliver(whole, 4).int_at("id")
-  _ = district.confirm(delivery, 3)
+  _ = district.confirm(delivery, 1)  // The access test tries 1, and a receipt can't be raised.
   _ = district.fill(part, 1)
   _ = site.change(first, 8, "critical")
   _ = site.withdraw(site.ask(item_id, 2))
@@ -40,7 +40,10 @@ fn set_up_region(name: Str) -> Customer {
 // The access test knows a record by its number. If ids began at 1, it would take one region's
 // quantity of 9 for the other's need 9.
 fn with_large_ids(steps: fn()) {
-  inserts: List<Sql> = ["select setval('need_id_seq', 1000), setval('request_id_seq', 2000)"]
+  inserts: List<Sql> = [
+    "select setval('need_id_seq', 1000), setval('request_id_seq', 2000)",
+    "select setval('shipment_id_seq', 3000), setval('consignment_id_seq', 4000)",
+  ]
   test_db.run(main, database.Migrations.steps, inserts: inserts, steps)
 }
 

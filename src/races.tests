@@ -5,7 +5,9 @@ import keys
 import tasks
 import server/scenarios { Reply }
 import server/test_db
-import ./scene { Combining, Party, World, create_item, create_site, create_world, with_server }
+import ./scene {
+  Combining, Party, World, column, create_item, create_site, create_world, with_server,
+}
 
 with scenarios
 with Keys, keys.KeyChecks = scene.test_keys()
@@ -26,10 +28,14 @@ type Write =
   | close_region
   | close_north
   | close_south
+  | confirm_region
+  | confirm_north
+  | confirm_school
+  | confirm_hall
 
-// The records of an item of its own. The region's request holds one from each district. The south
-// has another that isn't passed up, the gym has a need that isn't combined, and the clinic has
-// none.
+// The records of an item of its own. The region's request holds one from each district, and has had
+// a delivery of 15. The south has another that isn't passed up, the gym has a need that isn't
+// combined, and the clinic has none.
 data Stage {
   world: World,
   clinic: Party,
@@ -40,6 +46,8 @@ data Stage {
   south: Int,
   waiting_request: Int,
   region: Int,
+  delivery: Int,
+  consignments: List<Int>,  // the region's, the north's, the south's, the school's and the hall's
 }
 
 fn Stage.new(world: World, clinic: Party, name: Str) -> Stage {
@@ -52,7 +60,21 @@ fn Stage.new(world: World, clinic: Party, name: Str) -> Stage {
   }) else panic("there are two")
 
   region = world.region.combine(Combining { item_id, request_ids: [north, south] }).int_at("id")
-  Stage { world, clinic, item_id, held_need, waiting_need, north, south, waiting_request, region }
+  delivery = world.region.deliver(region, 15).int_at("id")
+  consignments = column(world.region.get("/consignments?shipment_id={delivery}"), "id")
+  Stage {
+    world,
+    clinic,
+    item_id,
+    held_need,
+    waiting_need,
+    north,
+    south,
+    waiting_request,
+    region,
+    delivery,
+    consignments,
+  }
 }
 
 fn Stage.send(self, write: Write) -> Reply {
@@ -78,6 +100,10 @@ fn Stage.send(self, write: Write) -> Reply {
     :close_region => world.region.close(@region)
     :close_north => world.north.close(@north)
     :close_south => world.south.close(@waiting_request)
+    :confirm_region => world.region.send_receipt(@consignments[0], 5)
+    :confirm_north => world.north.send_receipt(@consignments[1], 6)
+    :confirm_school => world.school.send_receipt(@consignments[3], 2)
+    :confirm_hall => world.hall.send_receipt(@consignments[4], 1)
   }
 }
 
@@ -85,7 +111,13 @@ data NeedView is Json { quantity: Int, received: Int, unmet: Int }
 data RequestView is Json { office_id: Int, combined: Int, status: Text, unmet: Int }
 
 // What came of two writes, apart from the ids of new records.
-data Outcome { statuses: List<Int>, needs: List<NeedView>, requests: List<RequestView> }
+data Outcome {
+  statuses: List<Int>,
+  needs: List<NeedView>,
+  requests: List<RequestView>,
+  due: List<Int>,
+  missing: List<Int>,
+}
 
 fn Stage.outcome(self, replies: [Reply]) -> Outcome {
   needs = @world.region.get("/needs?item_id={@item_id}").json_at("items")
@@ -94,6 +126,8 @@ fn Stage.outcome(self, replies: [Reply]) -> Outcome {
     statuses: replies.map(reply => reply.status()),
     needs: json.decode<List<NeedView>>(needs),
     requests: json.decode<List<RequestView>>(requests).sorted_by(request => request.office_id),
+    due: column(@world.region.get("/consignments?shipment_id={@delivery}"), "due"),
+    missing: column(@world.region.get("/distribution-lists?shipment_id={@delivery}"), "missing"),
   }
 }
 

@@ -1,6 +1,7 @@
 // The school, the gym and the hall are the ticket's A, B and C, and the north and the south are its
 // D and E.
 import keys
+import tasks
 import server/scenarios { move_clock }
 import ./scene {
   Combining, Party, World, admin, column, create_ladder, create_world, sign_in_as, why,
@@ -238,6 +239,35 @@ test "a loss in the middle of five offices is counted above it, and is no longer
       == [[0], [0, 6], [6, 9], [15, 0], [15, 0]]
     expect rungs.map(rung => rung.office.due()) == [5, 9, 15, 50, 75]
     expect rungs.map(rung => rung.site.due()) == [5, 4, 6, 20, 25]
+  })
+}
+
+test "receipts that come at once, some of them twice, count each unit once" {
+  with_server(() => {
+    world = create_world()
+    world.combine_all(20, 30, 50)
+    _ = world.region.deliver(3, 108)
+    receipts = [(world.school, 15), (world.gym, 20), (world.hall, 40), (world.region, 103)]
+    replies = tasks.map_index(8, at => receipts[at % 4].0.confirm(1, receipts[at % 4].1))
+    expect replies.all(reply => reply.status() == 200)
+    expect world.received() == [15, 20, 40] and world.unmet_in_requests() == [15, 10, 25]
+
+    // The region's takes nothing if the sites have already reported that much.
+    expect world.shipment() is (108, 75, 3, 30) | (108, 75, 8, 25)
+  })
+}
+
+test "whatever fails, a receipt that's sent again takes its units back once" {
+  set_time_limit(5m)
+  with_server(() => {
+    world = create_world()
+    world.combine_all(20, 30, 50)
+    _ = world.region.deliver(3, 108)
+    id = world.north.consignment(1).int_at("items.0.id")
+    _ = simulate(() => world.north.send_receipt(id, 25))
+    expect world.north.send_receipt(id, 25).status() == 200
+    expect world.received() == [10, 15, 50] and world.shipment() == (108, 75, 8, 25)
+    expect world.unmet_in_requests() == [25, 0, 25]
   })
 }
 
