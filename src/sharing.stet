@@ -249,3 +249,66 @@ proof fn stays_behind(
     not is_other_earlier,
   )
 }
+
+// ## A larger shipment gives nobody less
+
+// All that `divide` claims.
+pub spec fn follows_the_rule(quantity: Total, needs: [Need], division: Division) -> Bool {
+  shares = division.shares
+  shares.size == needs.size
+    and shares.sum() + division.left_over == quantity
+    and every at, need in needs {
+      shares[at] <= need.most and (division.left_over == 0 or shares[at] == need.most)
+    }
+    and every served, a in needs {
+      every waiting, b in needs {
+        if shares[served] > 0 and shares[waiting] < b.most {
+          comes_first(
+            a,
+            a.unmet - shares[served] + 1,
+            b,
+            b.unmet - shares[waiting],
+            served <= waiting,
+          )
+        }
+      }
+    }
+}
+
+// The needs may have other limits the second time, so long as both sets of shares are within both.
+pub proof fn more_gives_no_less(
+  less: Total,
+  needs: [Need],
+  few: Division,
+  more: Total,
+  same: [Need],
+  many: Division,
+) {
+  require less <= more, same.size == needs.size
+  require follows_the_rule(less, needs, few), follows_the_rule(more, same, many)
+  require every at, need in needs {
+    same[at].urgency == need.urgency
+      and same[at].quantity == need.quantity
+      and same[at].unmet == need.unmet
+  }
+
+  require every at, need in needs {
+    few.shares[at] <= same[at].most and many.shares[at] <= need.most
+  }
+
+  claim every own in 0..needs.size { few.shares[own] <= many.shares[own] }
+
+  // If one need lost a unit, nobody else could have gained one, and so there'd be too few.
+  (before, after) = (few.shares, many.shares)
+  prove every own, need in needs { before[own] <= after[own] } by {
+    if before[own] > after[own] {
+      prove every at, other in needs { after[at] <= before[at] } by {
+        if after[at] > before[at] {
+          stays_behind(need, after[own], need, before[own], other, after[at], before[at], at < own)
+        }
+      }
+
+      prove after.sum() < before.sum()
+    }
+  }
+}
