@@ -5,8 +5,8 @@ None.
 
 ## Rules that must always hold
 1. Every unit of a shipment is received, left over or missing, exactly once, even when receipts are
-   repeated or come at once with other writes. Each office passes on exactly what it was handed, less
-   what's missing.
+   repeated or come at once with other writes. Each office passes on exactly what it was handed,
+   less what's missing.
 2. No site gets more than it still needs, even if it changes its need as a shipment comes.
 3. Rounding up to cartons never earns anyone a larger share, and nor does lowering a need's quantity.
 4. Nothing is requested twice: a need belongs to only one open combined request, and its shortfall
@@ -52,29 +52,30 @@ None.
   `more_than_needed`). The service keeps no inventory.
 - A delivery may be more than was asked for, even to a filled request. What's left over stays with
   the office that recorded it. A closed request takes no goods (409 `closed`).
-- A repeat of a shipment with its key gets it as first answered for a day, and then as it now stands,
-  and restores nothing. That key with another shipment gets 409 `key_reused`. After a day, a repeat
-  of combining with stock gets a 409.
+- A repeat of a shipment with its key gets it as first answered for a day, and then as it now
+  stands, and restores nothing. That key with another shipment gets 409 `key_reused`. After a day, a
+  repeat of combining with stock gets a 409.
 - For its first day, a key's repeat has to have the same body, byte for byte, or gets 409 `key_reused`.
 - Units count as received once they're on a list, until a receipt takes them back.
 - A place can send a receipt at any time, even after closing. It can repeat or lower it, but never
   raise it (409 `more_than_due`).
-- A receipt takes units back until the sites at or under the place hold no more of that shipment than
-  arrived. So a loss that's already reported lower down isn't counted again, even if it was another.
+- A receipt takes units back until the sites at or under the place hold no more of that shipment
+  than arrived. So a loss that's already reported lower down isn't counted again, even if it was
+  another.
 - The recording office's receipt counts what's left over too, and takes that first. A lower place's
   loss isn't made good from it.
-- Each unit comes off the least urgent need, then the one with the smallest unmet fraction once it has
-  lost that unit, then the newest. Needs are judged as they now stand, and a withdrawn one as if it
-  weren't. None loses more than it holds of that shipment.
-- A receipt takes nothing at or under a lower place that's confirmed, and gets 409 `already_confirmed`
-  if the rest isn't enough.
+- Each unit comes off the least urgent need, then the one with the smallest unmet fraction once it
+  has lost that unit, then the newest. Needs are judged as they now stand, and a withdrawn one as if
+  it weren't. None loses more than it holds of that shipment.
+- A receipt takes nothing at or under a lower place that's confirmed, and gets 409
+  `already_confirmed` if the rest isn't enough.
 - What a need loses is unmet again in every request that holds it now, or else it's waiting. A
   withdrawn need stays withdrawn. Closed requests and other shipments don't change.
 - An entry's `missing` goes by the needs that it served then, whichever request holds them now.
 - A distribution list has an entry for each need or request that was short, even if it gets nothing.
   An office whose sites lacked nothing gets no list, unless it recorded the shipment.
 - While a place's write is being saved, those over it and under it wait to write about the same item.
-  For the largest shipment that's a few seconds.
+  For the largest shipment, or a receipt for it, that's a few seconds.
 - A need is for at most 10^9 units, a carton 10^6 and a shipment 10^14. A request has at most 2,000
   lines of its own, and 20,000 with those under it (409 `too_many_lines`).
 - There are no quotas. A site can add any number of needs, and an office any number of shipments.

@@ -9,6 +9,10 @@ delivery or a stock fill is a **shipment**, and every office on its way gets a *
 list**. Each unit goes to the most urgent need that's still short, then to the one with the largest
 unmet fraction, and then to the oldest. The shortfall stays in the same request for the next delivery.
 
+Each place that a shipment should reach has a **consignment**, and can send a **receipt** for how
+many units really came. The rest are taken back from the needs under it, in the opposite order to
+sharing. They're then **missing** from the shipment, and unmet again.
+
 **An office that combines needs has to watch for many tiny ones,** since they get more than one large
 one. Of 100 units, a site with 100 needs for one each gets 99, and a site with an older need for 100
 gets 1. The service doesn't stop that.
@@ -49,6 +53,24 @@ get "$north" '/distribution-lists?shipment_id=2'  # North's is list 3
 get "$north" /distribution-lists/3                # 24 to the school, and 6 to the gym
 ```
 
+### Correcting a shipment
+Say that only 20 of those 30 reach North:
+
+```sh
+get "$north" '/consignments?shipment_id=2&place_id=2'    # North's is 5, with 30 due
+post "$north" /consignments/5/receipt '{"arrived": 20}'
+get "$north" /distribution-lists/3  # 8 of the school's are missing, and 2 of the gym's
+get "$region" /requests/2           # unmet has risen from 15 to 25
+```
+
+An office hands on each entry's `units` less its `missing`. If it typed too large a quantity, it
+sends a receipt for its own consignment in the same way.
+
+A receipt can be repeated or lowered, but never raised. So **if goods turn up late, or more come
+than are `due`,** an office records them as a stock fill, and a site lowers its need by that many.
+If that would leave a quantity of 0, the site withdraws the need. A lower place's loss isn't made
+good from what was left over, but the office can send that as a stock fill too.
+
 ## Routes
 | Route | Who | What it does |
 |-|-|-|
@@ -62,12 +84,14 @@ get "$north" /distribution-lists/3                # 24 to the school, and 6 to t
 | `POST /requests/:id/deliveries` | office | Shares out a `quantity` that has arrived |
 | `POST /requests/:id/stock-fills` | office | Shares out a `quantity` of its own stock |
 | `POST /requests/:id/close` | office | Expects no more, and frees what the request held to be combined again |
+| `POST /consignments/:id/receipt` | its place | Says how many units `arrived`, from 0 up to its `due` |
 | `GET /items`, `/places` | all | |
 | `GET /needs`, `/needs/:id` | all | Filters: `item_id`, `site_id`, `waiting_at` |
 | `GET /requests`, `/requests/:id` | all | Filters: `item_id`, `office_id`, `status`, `waiting_at`. By id, it has its `lines` |
 | `GET /requests/:id/needs` | all | The original needs that it holds, however far down |
 | `GET /shipments` | all | Filter: `request_id` |
 | `GET /distribution-lists`, `/distribution-lists/:id` | all | Filters: `shipment_id`, `office_id`. By id, it has its `entries` |
+| `GET /consignments` | all | Filters: `shipment_id`, `place_id`, `is_confirmed` |
 
 A place sees its own records and those of the places under it, and the admin sees all.
 `waiting_at=OFFICE_ID` lists what that office could combine now. A list has up to 200 `items`, and
@@ -84,6 +108,11 @@ A need's `first_quantity` and `first_urgency` are as it was first asked.
 In a request, `combined` is what the office was asked for, and `asked` is what it ordered.
 `rounding` is the part of that order which no site needed, and `unmet` is what the sites need now.
 
+A shipment's `distributed`, `left_over` and `missing` add up to its `quantity`. Lists and entries
+keep their first figures, and show what's `missing` beside them. A consignment's `units` are as
+first listed. Its `due` is that less what offices above have taken back, and once it `is_confirmed`,
+what arrived.
+
 ## What's proved, and what isn't
 **Proved, of a shipment,** from the rows that were read for it to the lists that are to be saved
 (src/allotment.stet, which builds on src/sharing.stet and src/handovers.stet):
@@ -99,6 +128,19 @@ In a request, `combined` is what the office was asked for, and `asked` is what i
 - A need whose quantity is lowered gets no more of the shipment than it would have, if its urgency
   and the other needs are the same.
 
+**Proved, of a receipt,** from what each need holds to what each loses (src/losses.stet):
+- Just enough is taken back that no more is held than arrived, and what's left over goes first.
+- No need loses more than it holds of the shipment. No unit comes off one need while another should
+  lose one first, by the rule in NOTES.md.
+- A need that's marked as confirmed loses nothing, and the receipt is refused just when those needs
+  hold more than arrived. Finding which are under a confirmed place is only tested.
+- If the needs are as a shipment left them and none is confirmed, correcting it to N leaves each
+  with its share of a shipment of N, and leaves as much over.
+- A need whose quantity is lowered keeps no more than it would have, if all else is the same.
+
+Refusing more than is `due`, and counting a loss in the lists, the consignments and the requests,
+aren't proved.
+
 **Proved, of a change** (src/changing.stet): the check on the new quantity passes just when the need
 isn't withdrawn, and that quantity is from what it has received up to its present one. Saving the
 change, and taking what's given up off the requests, are only tested.
@@ -112,11 +154,14 @@ order is given. They're about calculations that finish: rows that don't fit toge
 whose request wasn't read, cause a panic, and then nothing is saved.
 
 **Checked by the database at every commit,** whoever writes (src/database.stet):
-- A shipment adds up to what sites are handed plus what's left over, and each office passes on
-  exactly what it gets.
-- No need receives more than it still lacks, and one that's withdrawn gets nothing.
+- A shipment adds up to what sites hold, what's left over and what's missing, and each office passes
+  on exactly what it gets, less what's missing. Its quantity never changes, and no loss is undone.
+- No need receives more than it still lacks, and one that's withdrawn gets nothing. What it has
+  received is the sum of its entries, less what's missing from them.
+- No place holds more of a shipment than it has confirmed, and no receipt is raised or unconfirmed.
+  The database adds each shipment's consignments itself.
 - A new entry is for a need or a request that the shipment's request holds, however far down. It goes
-  from the office that holds it to the place that asked, and can't be updated afterward.
+  from the office that holds it to the place that asked, and afterward only its `missing` can rise.
 - A new shipment is for its office's own request, which isn't closed. Something is left over only
   from a delivery, and only if the request is filled.
 - An office has only one shipment under each key, and a site only one need. A new shipment has a key,
@@ -131,6 +176,9 @@ whose request wasn't read, cause a panic, and then nothing is saved.
   test compares what sites get with and without rounding.
 - That a delivery, any use of stock or a need that's sent again with its key counts once, through
   crashes, lost replies and races, or years later.
+- That a receipt reads and saves the right rows. The model sends receipts at any point in a run, and
+  compares every consignment and entry. Others are sent twice, through faults, from every level at
+  once, and for a delivery that an older build recorded.
 - That changing a need puts nothing on order again. The model changes needs at any point in a run.
 - What's listed as waiting, and when a site may ask again.
 - Who may see and do what, both between regions and within one. Two servers that differ in one
@@ -138,4 +186,5 @@ whose request wasn't read, cause a panic, and then nothing is saved.
 - That two writes at once end as they would one after the other, and that neither has to start
   again. Each pair of kinds is tried.
 - Real size. Scripts race two real copies, and run the largest request, whose delivery takes about
-  four seconds, even while other offices work or if Postgres made its plans for small tables.
+  five seconds, even while other offices work or if Postgres made its plans for small tables. A
+  receipt for half of it takes about as long.
