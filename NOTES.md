@@ -1,7 +1,9 @@
 # Notes
 
 ## Open questions about the spec
-None.
+- Should a request reopen if something on its lines has since been combined again, or closed? The
+  ticket on reopening names neither case, and holding those again would break rule 4. For now it's
+  refused whole, even if they lack nothing, since a receipt can make them short again.
 
 ## Rules that must always hold
 1. Every unit of a shipment is received, left over or missing, exactly once, even when receipts are
@@ -20,6 +22,8 @@ None.
 8. What a place has confirmed is never taken back from above.
 9. If nothing else has happened since, correcting a shipment to N leaves every site with what a
    shipment of N would have given it.
+10. Closing a request and reopening it straight away leaves everything as it was.
+11. Reopening never changes what any site has received.
 
 ## Other rules
 - Urgency comes strictly first: a need gets nothing until every more urgent one in the same request
@@ -48,6 +52,11 @@ None.
   `already_combined`), since those goods are counted above. Its office can still fill it from stock.
 - A shortfall can be combined again only once its request is closed.
 - A closed request holds nothing, so its `needs` are empty. Its `lines` still say what it combined.
+- A reopened request holds all that's on its lines again, even what's met or withdrawn, and nothing
+  else. Its `unmet` is what those sites need now. Its other figures stay, and no stock is used again.
+- Only a closed request can be reopened (409 `not_closed`). It's refused while another request holds
+  anything on its lines (409 `already_combined`), or else while a lower request on them is closed
+  (409 `lower_request_closed`).
 - Stock is shared by the same rule as a delivery, and can't be more than the sites still need (409
   `more_than_needed`). The service keeps no inventory.
 - A delivery may be more than was asked for, even to a filled request. What's left over stays with
