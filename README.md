@@ -84,6 +84,7 @@ good from what was left over, but the office can send that as a stock fill too.
 | `POST /requests/:id/deliveries` | office | Shares out a `quantity` that has arrived |
 | `POST /requests/:id/stock-fills` | office | Shares out a `quantity` of its own stock |
 | `POST /requests/:id/close` | office | Expects no more, and frees what the request held to be combined again |
+| `POST /requests/:id/reopen` | office | Undoes a close. The request keeps its id and its order, and holds what's on its lines again |
 | `POST /consignments/:id/receipt` | its place | Says how many units `arrived`, from 0 up to its `due` |
 | `GET /items`, `/places` | all | |
 | `GET /needs`, `/needs/:id` | all | Filters: `item_id`, `site_id`, `waiting_at` |

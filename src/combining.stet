@@ -133,10 +133,7 @@ fn check_member(member: Member, item_id: Int) {
 fn hold(edit tx: Tx, turn: OfficeTurn, request_id: Int, members: [Member]) {
   need_ids = members.filter_map(member => member.need_id)
   part_ids = members.filter_map(member => member.part_id)
-  tx.execute("update {turn.needs_under()} set request_id = {request_id} where id = any({need_ids})")
-  tx.execute(
-    "update {turn.requests_under()} set parent_id = {request_id} where id = any({part_ids})"
-  )
+  requests.hold(edit tx, turn, request_id, need_ids, part_ids)
   lines = members.map(member => NewLine {
     request_id,
     place_id: member.place_id,

@@ -20,6 +20,7 @@ import ./items
 import ./needs
 import ./places
 import ./receipts
+import ./reopening
 import ./requests
 import ./shipments
 
@@ -35,6 +36,7 @@ fn add_routes(edit router: http.Router<Text>) {
   consignments.add_routes(edit router)
   receipts.add_routes(edit router)
   ending.add_routes(edit router)
+  reopening.add_routes(edit router)
   router.health("/healthz", () => true)
 }
 

@@ -31,9 +31,8 @@ fn set_up_region(name: Str) -> Customer {
   _ = district.fill(part, 1)
   _ = site.change(first, 8, "critical")
   _ = site.withdraw(site.ask(item_id, 2))
-  _ = district.close(
-    district.combine(Combining { item_id, need_ids: [site.ask(item_id, 3)] }).int_at("id")
-  )
+  ended = district.combine(Combining { item_id, need_ids: [site.ask(item_id, 3)] }).int_at("id")
+  _ = [district.close(ended), district.reopen(ended), district.close(ended)]
   Customer { people: [region.client, district.client, site.client] }
 }
 

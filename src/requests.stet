@@ -50,6 +50,12 @@ pub fn find_unclosed(edit tx: Tx, turn: OfficeTurn, id: Int) -> Request {
   request
 }
 
+// Has the request `id` hold these needs and lower requests, so that they're no longer waiting.
+pub fn hold(edit tx: Tx, turn: OfficeTurn, id: Int, need_ids: [Int], part_ids: [Int]) {
+  tx.execute("update {turn.needs_under()} set request_id = {id} where id = any({need_ids})")
+  tx.execute("update {turn.requests_under()} set parent_id = {id} where id = any({part_ids})")
+}
+
 // Returns the ids of `top_id` and of every request that it holds, however far down.
 pub fn ids_from(edit tx: Tx, rows: sql.Rows<Requests>, top_id: Int) -> List<Int> {
   var found = List<Int>(), level: List<Int> = [top_id]

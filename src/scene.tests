@@ -166,6 +166,10 @@ pub fn Party.close(self, request_id: Int) -> Reply {
   @client.post("/requests/{request_id}/close", "")
 }
 
+pub fn Party.reopen(self, request_id: Int) -> Reply {
+  @client.post("/requests/{request_id}/reopen", "")
+}
+
 pub fn Party.withdraw(self, need_id: Int) -> Reply { @client.post("/needs/{need_id}/withdraw", "") }
 
 pub fn Party.change(self, need_id: Int, quantity: Int? = none, urgency: Str? = none) -> Reply {
