@@ -62,6 +62,7 @@ type Step =
   | deliver(Count, Load)
   | fill(Count, Count)
   | close(Count)
+  | reopen(Count)
   | withdraw(Count)
   | change(Count, Changing)
   | confirm(Count, Shortage)
@@ -84,6 +85,8 @@ data Want {
 data Bundle {
   desk: Desk,
   good: Good,
+  need_ids: List<Int>,
+  request_ids: List<Int>,
   asked: Int = 0,
   lacked_at_first: Int = 0,
   parent: Int? = none,
@@ -371,7 +374,15 @@ fn Model.combine(edit self, rolling: Rolling) {
     + request_ids.sum(id => @bundles[id - 1].asked - @bundles[id - 1].lacked_at_first + @lacks(id))
   var asked = if from_stock == lacked { 0 } else { combined - from_stock }
   while asked % (rolling.carton_size else good.carton_size) != 0 { asked += 1 }
-  @bundles.push(Bundle { desk, good, asked, lacked_at_first: lacked - from_stock })
+  @bundles.push(Bundle {
+    desk,
+    good,
+    need_ids,
+    request_ids,
+    asked,
+    lacked_at_first: lacked - from_stock,
+  })
+
   for id in need_ids { @wants[id - 1].holder = @bundles.size }
   for id in request_ids { @bundles[id - 1].parent = @bundles.size }
   expect reply.int_at("id") == @bundles.size and reply.int_at("combined") == combined
@@ -490,6 +501,25 @@ fn Model.close(edit self, id: Int) {
   }
 }
 
+// It touches nothing that a want has received, or any parcel or consignment.
+fn Model.reopen(edit self, id: Int) {
+  Bundle { desk, need_ids, request_ids, lacked_when_closed, .. } = copy @bundles[id - 1]
+  reply = @office(desk).reopen(id)
+  if lacked_when_closed is none {
+    expect why(reply) == (409, "not_closed")
+  } else if need_ids.any(need_id => @wants[need_id - 1].holder is not none)
+      or request_ids.any(part_id => @bundles[part_id - 1].parent is not none) {
+    expect why(reply) == (409, "already_combined")
+  } else if request_ids.any(part_id => @bundles[part_id - 1].lacked_when_closed is not none) {
+    expect why(reply) == (409, "lower_request_closed")
+  } else {
+    @bundles[id - 1].lacked_when_closed = none
+    for need_id in need_ids { @wants[need_id - 1].holder = id }
+    for part_id in request_ids { @bundles[part_id - 1].parent = id }
+    expect reply.status() == 200 and json.decode<RequestView>(reply.body) == @request_view(id)
+  }
+}
+
 fn Model.run(edit self, step: Step) {
   match step {
     :ask(asking) => @ask(asking)
@@ -498,6 +528,7 @@ fn Model.run(edit self, step: Step) {
     :deliver(pick, quantity) => @ship(@bundles.size - (pick - 1) % @bundles.size, quantity, false)
     :fill(pick, quantity) => @ship(@bundles.size - (pick - 1) % @bundles.size, quantity, true)
     :close(pick) => @close(@bundles.size - (pick - 1) % @bundles.size)
+    :reopen(pick) => @reopen(@bundles.size - (pick - 1) % @bundles.size)
     :withdraw(pick) => {
       at = pick % @wants.size
       expect @site(@wants[at].asking.shelter).withdraw(at + 1).status() == 200
@@ -619,13 +650,43 @@ const ending: List<Step> = [
   :confirm(6, 4),
 ]
 
+fn Model.compare_holdings(self) {
+  for id in 1..=@bundles.size {
+    expect column(@office(:nation).get("/requests/{id}/needs"), "id") == @wants_in(id)
+  }
+}
+
 test "the server agrees with a plain model" (steps: Steps) {
   set_time_limit(10m)
   with_server(() => {
     var model = Model.new()
     for step in opening + steps + ending { model.run(step) }
-    for id in 1..=model.bundles.size {
-      expect column(model.office(:nation).get("/requests/{id}/needs"), "id") == model.wants_in(id)
+    model.compare_holdings()
+  })
+}
+
+// How many of the opening's requests are closed, from the nation's down.
+type Depth = Int where 1 <= it <= 4
+
+// Few runs of the test above close a request, change what it held and then reopen it.
+test "the server agrees with the model whatever happens between closing and reopening" (
+  depth: Depth,
+  steps: Steps,
+) {
+  set_time_limit(10m)
+  with_server(() => {
+    var model = Model.new()
+    for step in opening + [Step.deliver(1, 20)] { model.run(step) }
+    for pick in 1..=depth { model.run(:close(pick)) }
+    for step in steps { model.run(step) }
+
+    // The nation tries before those under it have reopened theirs, and again afterward.
+    for id in [5, 2, 3, 4, 5] {
+      model.reopen(id)
+      model.compare_records()
     }
+
+    for step in ending { model.run(step) }
+    model.compare_holdings()
   })
 }

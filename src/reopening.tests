@@ -2,7 +2,10 @@
 // D and E.
 import keys
 import server/scenarios { Reply }
-import ./scene { Combining, Party, World, admin, column, create_world, why, with_server }
+import ./scene {
+  Combining, Party, World, admin, column, create_ladder, create_world, sign_in_as, why,
+  with_old_close, with_server,
+}
 
 with scenarios
 with Keys, keys.KeyChecks = scene.test_keys()
@@ -185,5 +188,35 @@ test "a lower request that was closed has to be reopened first, by its own offic
 
     expect world.south.close(4).status() == 200 and world.south.reopen(2).status() == 200
     expect world.region.reopen(3).int_at("unmet") == 150 - delivered + 5
+  })
+}
+
+test "closing requests and reopening them straight away leaves everything as it was" {
+  with_server(() => {
+    rungs = create_ladder()
+    top = rungs[4]
+    _ = top.office.deliver(top.request_id, each(75, 200))
+    _ = [
+      rungs[0].site.withdraw(1),
+      rungs[1].site.confirm(1, 3),
+      rungs[2].site.change(3, urgency: "urgent"),
+    ]
+    before = all_records()
+    for depth in 1..=5 {
+      upper = rungs.last_items(depth)
+      for rung in reverse upper { expect rung.office.close(rung.request_id).status() == 200 }
+      for rung in upper { expect rung.office.reopen(rung.request_id).status() == 200 }
+      expect all_records() == before
+    }
+  })
+}
+
+test "a request that an older build closed reopens like any other" {
+  with_old_close(() => {
+    region = sign_in_as("region", 1)
+    expect region.get("/requests/4").text_at("status") == "closed"
+    expect region.reopen(4).int_at("unmet") == 35
+    expect region.deliver(4, 36).int_at("left_over") == 1
+    expect column(region.get("/needs"), "received") == [40, 20, 5]
   })
 }

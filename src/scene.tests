@@ -244,3 +244,9 @@ const old_delivery: Sql = """
 pub fn with_old_delivery(scene: fn()) {
   test_db.run(main.main, database.Migrations.steps[..22], inserts: [old_delivery], scene)
 }
+
+// That build has also closed the region's request.
+pub fn with_old_close(scene: fn()) {
+  closing: Sql = "update request set parent_id = null, is_closed = (id = 4)"
+  test_db.run(main.main, database.Migrations.steps[..22], inserts: [old_delivery, closing], scene)
+}
