@@ -250,3 +250,38 @@ test "the database lets no place hold more than arrived, and no receipt be raise
       .contains("receipt_is_never_raised")
   })
 }
+
+// Reopens request 1, and has it hold the need with this id. Returns why that's refused.
+fn reopening(need_id: Int?, unmet: Int) -> Text {
+  refusal("""
+    with held as (update need set request_id = 1 where id = {need_id})
+    update request set is_closed = false, unmet = {unmet} where id = 1
+    """)
+}
+
+test "the database reopens a request only with its lines, and takes none from another" {
+  with_server(() => {
+    world = set_up()
+    _ = world.north.close(1)
+    expect reopening(none, 0).contains("held_until_closed")
+
+    again = world.north.combine(Combining { need_ids: [1], from_stock: 10 }).int_at("id")
+    expect reopening(1, 0).contains("held_until_closed")
+    _ = world.north.close(again)
+    expect reopening(1, 10).contains("unmet_adds_up")
+    expect reopening(1, 0) == "it was accepted"
+  })
+}
+
+test "the database lets no request hold a closed one" {
+  with_server(() => {
+    world = set_up()
+    region = world.region.combine(Combining { request_ids: [1] }).int_at("id")
+    _ = [world.region.close(region), world.north.close(1)]
+    expect refusal("""
+      with held as (update request set parent_id = {region} where id = 1)
+      update request set is_closed = false where id = {region}
+      """)
+      .contains("closed_is_loose")
+  })
+}

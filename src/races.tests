@@ -28,6 +28,8 @@ type Write =
   | close_region
   | close_north
   | close_south
+  | reopen_region
+  | reopen_north
   | confirm_region
   | confirm_north
   | confirm_school
@@ -35,7 +37,7 @@ type Write =
 
 // The records of an item of its own. The region's request holds one from each district, and has had
 // a delivery of 15. The south has another that isn't passed up, the gym has a need that isn't
-// combined, and the clinic has none.
+// combined, and the clinic has none. The two that are waiting were in requests that are now closed.
 data Stage {
   world: World,
   clinic: Party,
@@ -46,6 +48,8 @@ data Stage {
   south: Int,
   waiting_request: Int,
   region: Int,
+  closed_north: Int,
+  closed_region: Int,
   delivery: Int,
   consignments: List<Int>,  // the region's, the north's, the south's, the school's and the hall's
 }
@@ -58,6 +62,11 @@ fn Stage.new(world: World, clinic: Party, name: Str) -> Stage {
     need_ids: List<Int> = [world.hall.ask(item_id, quantity)]
     world.south.combine(Combining { item_id, need_ids }).int_at("id")
   }) else panic("there are two")
+
+  closed_north = world.north.combine(Combining { item_id, need_ids: [waiting_need] }).int_at("id")
+  closed_region =
+    world.region.combine(Combining { item_id, request_ids: [waiting_request] }).int_at("id")
+  _ = [world.north.close(closed_north), world.region.close(closed_region)]
 
   region = world.region.combine(Combining { item_id, request_ids: [north, south] }).int_at("id")
   delivery = world.region.deliver(region, 15).int_at("id")
@@ -72,6 +81,8 @@ fn Stage.new(world: World, clinic: Party, name: Str) -> Stage {
     south,
     waiting_request,
     region,
+    closed_north,
+    closed_region,
     delivery,
     consignments,
   }
@@ -100,6 +111,8 @@ fn Stage.send(self, write: Write) -> Reply {
     :close_region => world.region.close(@region)
     :close_north => world.north.close(@north)
     :close_south => world.south.close(@waiting_request)
+    :reopen_region => world.region.reopen(@closed_region)
+    :reopen_north => world.north.reopen(@closed_north)
     :confirm_region => world.region.send_receipt(@consignments[0], 5)
     :confirm_north => world.north.send_receipt(@consignments[1], 6)
     :confirm_school => world.school.send_receipt(@consignments[3], 2)

@@ -1,6 +1,7 @@
 // The school, the gym and the hall are the ticket's A, B and C, and the north and the south are its
 // D and E.
 import keys
+import tasks
 import server/scenarios { Reply }
 import ./scene {
   Combining, Party, World, admin, column, create_ladder, create_world, sign_in_as, why,
@@ -218,5 +219,39 @@ test "a request that an older build closed reopens like any other" {
     expect region.reopen(4).int_at("unmet") == 35
     expect region.deliver(4, 36).int_at("left_over") == 1
     expect column(region.get("/needs"), "received") == [40, 20, 5]
+  })
+}
+
+test "what's lost, withdrawn or filled as a request reopens is counted in it once" {
+  set_time_limit(5m)
+  with_server(() => {
+    world = create_world()
+    world.combine_all()
+    _ = [world.region.deliver(3, 75), world.region.close(3)]
+    id = world.school.consignment(1).int_at("items.0.id")
+    statuses = simulate(only: [], () => tasks.map_index(4, turn => match turn {
+      0 => world.school.send_receipt(id, 10).status()
+      1 => world.region.reopen(3).status()
+      2 => world.gym.withdraw(2).status()
+      else => world.south.fill(2, 5).status()
+    }))
+
+    expect statuses == [200, 200, 200, 201] and world.received() == [10, 20, 30]
+    expect column(world.region.get("/requests"), "unmet") == [50, 20, 70]
+  })
+}
+
+test "whatever fails, a request is reopened whole or not at all" {
+  set_time_limit(5m)
+  with_server(() => {
+    world = create_world()
+    world.combine_all()
+    unclosed = all_records()
+    _ = world.region.close(3)
+    closed = all_records()
+    _ = simulate(() => world.region.reopen(3))
+    expect [closed, unclosed].has(all_records())
+    _ = world.region.reopen(3)
+    expect all_records() == unclosed
   })
 }
