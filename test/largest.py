@@ -72,3 +72,6 @@ with running():
     assert rest["distributed"] == whole["unmet"] - half - given_up == 10**14 - rest["left_over"]
     timed("closing", lambda: [
         post(region, f"{path}/close"), post(districts[0][0], f"/requests/{parts[0]}/close")])
+    reopened = timed("reopening", lambda: [
+        post(districts[0][0], f"/requests/{parts[0]}/reopen"), post(region, f"{path}/reopen")])
+    assert [request["status"] for request in reopened] == ["filled", "filled"]
