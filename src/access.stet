@@ -228,7 +228,7 @@ pub type Requests {}
 
 Requests is tables.Shared {
   name = "request"
-  fixed = ["office_id", "item_id", "asked"]
+  fixed = ["office_id", "item_id", "combined", "from_stock", "carton_size", "asked", "rounding"]
 }
 
 pub fn OfficeTurn.own_requests(self) -> sql.Writable<Requests, sql.Everyone> {

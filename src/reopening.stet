@@ -40,6 +40,15 @@ fn reopen(office: Office, edit tx: Tx, id: Int) -> Request {
 // Fails with 409 if holding these again could put a need on order twice. That goes for one that
 // lacks nothing too, since a receipt can make it short again.
 fn check_can_hold(own_needs: [Need], parts: [Request]) {
+  // Nothing is taken from another request, and no closed one is put back on order.
+  claim every need in own_needs { fails or need.request_id is none }
+  claim every part in parts { fails or (part.parent_id is none and part.status != :closed) }
+
+  // Nothing else stops it, such as a need that's met or withdrawn.
+  claim succeeds
+    or (any need in own_needs { need.request_id is not none })
+    or (any part in parts { part.parent_id is not none or part.status == :closed })
+
   is_held = own_needs.any(need => need.request_id is not none)
     or parts.any(part => part.parent_id is not none)
   if is_held {
