@@ -71,6 +71,23 @@ than are `due`,** an office records them as a stock fill, and a site lowers its 
 If that would leave a quantity of 0, the site withdraws the need. A lower place's loss isn't made
 good from what was left over, but the office can send that as a stock fill too.
 
+### Reopening a request
+If an office closed the wrong request, or the supplier sends another truck after all, it reopens the
+request. Combining the same needs anew would make a second order, which the supplier doesn't know.
+
+```sh
+post "$region" /requests/2/close ""
+post "$region" /requests/2/reopen ""  # it still asks for 50, and 25 are unmet
+post "$region" /requests/2/deliveries '{"quantity": 20}'
+```
+
+Its `unmet` is what its sites need now, and no stock is used again. So that nothing is on order
+twice, it's refused with 409 if anything on its lines has moved on:
+- `already_combined`: another request holds one of them. Close that one first, or keep it instead.
+- `lower_request_closed`: a lower request has been closed. Its own office has to reopen it first.
+
+So requests are closed from the top down, and reopened from the bottom up.
+
 ## Routes
 | Route | Who | What it does |
 |-|-|-|
@@ -146,6 +163,10 @@ aren't proved.
 isn't withdrawn, and that quantity is from what it has received up to its present one. Saving the
 change, and taking what's given up off the requests, are only tested.
 
+**Proved, of reopening** (src/reopening.stet): the check on the needs and lower requests that were
+read passes just when none is held by a request, and none is closed. Finding them by its lines,
+adding up what's unmet and saving that aren't proved.
+
 **Proved, of an order** (src/cartons.stet): it's the fewest full cartons that cover what was combined
 less the stock, or nothing if the stock met every need. It's never less than the sites still need.
 
@@ -168,7 +189,7 @@ whose request wasn't read, cause a panic, and then nothing is saved.
 - An office has only one shipment under each key, and a site only one need. A new shipment has a key,
   and so does a need that's marked as additional.
 - A need or a request is directly in only one request that isn't closed, and such a request's `unmet`
-  is the sum of theirs.
+  is the sum of theirs. It holds all that's on its lines, and no request that's closed.
 
 **Only tested:**
 - That a valid request is accepted, and that the server reads and saves the right rows, which the
@@ -181,6 +202,9 @@ whose request wasn't read, cause a panic, and then nothing is saved.
   compares every consignment and entry. Others are sent twice, through faults, from every level at
   once, and for a delivery that an older build recorded.
 - That changing a need puts nothing on order again. The model changes needs at any point in a run.
+- That closing and reopening straight away leaves everything as it was, and that reopening changes
+  nothing that a site has received. The model reopens requests after any other steps. Others are
+  reopened through faults, as their needs change, and after an older build closed them.
 - What's listed as waiting, and when a site may ask again.
 - Who may see and do what, both between regions and within one. Two servers that differ in one
   district's records give another district the same replies, apart from the ids of new records.
@@ -188,4 +212,4 @@ whose request wasn't read, cause a panic, and then nothing is saved.
   again. Each pair of kinds is tried.
 - Real size. Scripts race two real copies, and run the largest request, whose delivery takes about
   five seconds, even while other offices work or if Postgres made its plans for small tables. A
-  receipt for half of it takes about as long.
+  receipt for half of it takes about as long, and reopening it takes under a second.
