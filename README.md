@@ -150,25 +150,28 @@ what arrived.
 - Just enough is taken back that no more is held than arrived, and what's left over goes first.
 - No need loses more than it holds of the shipment. No unit comes off one need while another should
   lose one first, by the rule in NOTES.md.
-- A need that's marked as confirmed loses nothing, and the receipt is refused just when those needs
-  hold more than arrived. Finding which are under a confirmed place is only tested.
-- If the needs are as a shipment left them and none is confirmed, correcting it to N leaves each
-  with its share of a shipment of N, and leaves as much over.
+- A need at or under a lower place that has confirmed loses nothing. The receipt gets
+  `already_confirmed` just when such needs hold more than arrived. Finding them is only tested.
+- If the office that recorded a shipment corrects it to N before anything else happens, each need
+  keeps what a shipment of N would have given it, and as much is left over. A lower place's receipt
+  doesn't share the whole shipment again.
 - A need whose quantity is lowered keeps no more than it would have, if all else is the same.
 
-Refusing more than is `due`, and counting a loss in the lists, the consignments and the requests,
-aren't proved.
+These aren't proved: picking out what each need holds, refusing more than is `due`, and counting a
+loss in the lists, the consignments and the requests.
 
-**Proved, of a change** (src/changing.stet): the check on the new quantity passes just when the need
-isn't withdrawn, and that quantity is from what it has received up to its present one. Saving the
+**Proved, of changing a need** (src/changing.stet): the new quantity is refused if it's above the
+present one or below what was received, or if the need is withdrawn, and not otherwise. Saving the
 change, and taking what's given up off the requests, are only tested.
 
-**Proved, of reopening** (src/reopening.stet): the check on the needs and lower requests that were
-read passes just when none is held by a request, and none is closed. Finding them by its lines,
+**Proved, of reopening** (src/reopening.stet): a request's lines stop it from reopening if another
+request holds one of them, or if one is a closed request, and not otherwise. Finding those lines,
 adding up what's unmet and saving that aren't proved.
 
 **Proved, of an order** (src/cartons.stet): it's the fewest full cartons that cover what was combined
-less the stock, or nothing if the stock met every need. It's never less than the sites still need.
+less the stock, or nothing if the stock met every need. It covers what the sites still need at the
+time of combining. It doesn't grow afterward, so if a receipt shows that stock was lost, `unmet` can
+be more than `asked`.
 
 **Where the proofs stop.** They don't see any SQL, so they don't say that the right rows are read,
 oldest first, or that the result is saved as it is. Nor do they cover adding up the totals that an
