@@ -51,3 +51,52 @@ Sites A and B ask district D, which asks region R. Needs are urgent, and cartons
    again leave the request closed, and its needs free to be ordered again. Should closing need a key?
 
 The README's warning about tiny needs is accurate: 100 needs for one each got 99 of 100 units.
+
+## 2027-01-09, at 3ba8792: one bug
+
+### Bug: a place's token can't be replaced while its holder keeps sending deliveries
+- **Input.** Office D has 100 sites, and each asks for 1,000 of each of 8 items. D combines them
+  into one request for each item. Eight callers with D's token, one for each request, send
+  deliveries of 1, each with a new key and as soon as the last is answered. Meanwhile the admin
+  sends `POST /places/D/token`.
+- **The right answer** is 201 once the writes under way have ended, and then 401 for the old token.
+  README.md says that this "ends its last", and it's the admin's only way to stop a stolen token.
+- **What it did.** The admin waited 30 s and got 503, and the old token still worked. It recorded
+  2,632 more deliveries in that time, so whoever has it can stay in and go on making up shipments.
+  The server wasn't overloaded: each delivery took about 0.1 s, and the admin added an item in
+  0.03 s. Once the callers stopped, replacing the token worked at once.
+- **Also seen.** Replacing the token of one of D's sites fails in the same way. So did two tries in
+  a row with 4 callers and 500 sites, 6 and 200, or 12 and 50. With 12 and 20 it got through after
+  9 s, and with 3 and 500 after 2 s. A site that only sends needs couldn't hold up its own.
+
+### What else was tried, on the built program and Postgres, with nothing wrong
+- Upgrades from the builds at 983e310 and 573c981, with 120,000 entries stored, while the old copy
+  took deliveries. Each took 3 s and every shipment got its consignments. Receipts and reopening
+  worked on the old records. The older of the two then answers 500 to deliveries, and saves nothing.
+- The largest delivery, with the caller hanging up at five moments and the database's connections
+  cut at four. Each retry counted once. After a dump and a restore, the records were the same, and
+  a repeat, a delivery and a receipt all worked.
+- 1,000 sites' receipts for one shipment, 12 at a time, as its list was read 34,000 times. The
+  list's `missing` always matched its entries.
+- Combining, closing, reopening and reading 20,000 lines, each need from a site of its own, in 10,
+  100 and 2,000 districts, on new statistics and stale ones. None took over about a second.
+- Odd keys, query strings, cursors and JSON. A chain of 10,000 offices still hasn't been tried.
+
+### For the owner to decide
+Each of these was seen, and is in addition to those above.
+
+10. **A site can dodge its part of a loss by confirming first.** A and B each ask for 40, and D
+    delivers 60. D's receipt for 30 would leave each with 15. If A has already confirmed its 30,
+    which it may do before anything has come, A keeps 30 and B gets nothing. Should a receipt have
+    to wait for the one above it, or be open to challenge?
+11. **Withdrawing ignores its body.** A needs 40, and sends `{"quantity": 5}` to `/withdraw` to give
+    up 5. It gets 200 and all 40 are withdrawn for good. Closing with `need_ids` likewise closes the
+    whole request. Routes that take a body refuse an unknown field. Should these refuse one too?
+12. **A filter that a list doesn't have is ignored.** `/needs?request_id=7`, `/shipments?item_id=7`
+    and `/consignments?item_id=7` answer 200 with everything that the caller may see.
+13. **A delivery from before shipments kept their keys can count twice.** One of 12 was recorded by
+    the build at 983e310, and sent again after an upgrade, once its day's record had been deleted
+    by hand. A then had 24. NOTES.md makes this exception to rule 6 only for needs.
+14. **Many small receipts can hold up every region,** as the largest shipment does in 7. Sites' short
+    receipts for a shipment of 20,000 lines were saved at about 20 a second in all. With 100 being
+    sent at once, a site in another region waited 2.9 s to read.
