@@ -1,12 +1,13 @@
 // Sends every pair of writes at once. Neither may cost the other its work, since one that takes
-// seconds would then never finish on a busy server.
+// seconds would then never finish on a busy server. Nor may any of them hold up a new token.
 import json { Json }
 import keys
 import tasks
+import server/db
 import server/scenarios { Reply }
 import server/test_db
 import ./scene {
-  Combining, Party, World, column, create_item, create_site, create_world, with_server,
+  Combining, Party, World, admin, column, create_item, create_site, create_world, with_server,
 }
 
 with scenarios
@@ -169,5 +170,55 @@ test "two writes at once end as they would one after the other, and neither is r
       expect raced == forward.outcome([forward.send(first), forward.send(second)])
         or raced == backward.outcome([backward.send(second), backward.send(first)].reversed())
     }
+  })
+}
+
+// Keeps every write of a site or an office from committing for a while, with all of its locks held.
+// Each has a rule of the database to check, and takes that rule's turn in this table.
+fn stall_commits(time: Duration) {
+  var database = test_db.of_scene()
+  database.idle_transaction_timeout = none
+  with db.Pool = db.new_pool(), db.Db = database {
+    db.transaction_no_retry(tx => {
+      tx.execute(db.unchecked("lock table st_rule_turns"))
+      _ = tasks.sleep(time)
+    })
+  }
+}
+
+fn replace_every_token(stage: Stage) {
+  World { region, north, south, school, gym, hall, .. } = stage.world
+  for place in [region, north, south, school, gym, hall, stage.clinic] {
+    expect admin().post("/places/{place.id}/token", "").status() == 201
+    expect place.get("/items").status() == 401
+  }
+}
+
+// It's either refused, or saved once the stall has ended.
+fn Stage.send_stalled(self, write: Write, stall_end: Moment) {
+  status = @send(write).status()
+  expect status == 409 or (status < 300 and Clock.now() >= stall_end)
+}
+
+// The larger crowd is more than the server has connections to the database.
+test "no write keeps the admin from ending a token, even if a crowd is waiting behind it" {
+  set_time_limit(5m)
+  (write, crowd) = (each(Write.all), each(1, 20))
+  with_server(() => {
+    world = create_world()
+    stage = Stage(world, create_site("clinic", world.north), "tent")
+    began = Clock.now()
+    tasks.each_index(crowd + 2, turn => match turn {
+      0 => stall_commits(20s)
+      1 => {
+        _ = tasks.sleep(2s)
+        replace_every_token(stage)
+        expect Clock.now() - began < 5s
+      }
+      else => {
+        _ = tasks.sleep(1s)
+        stage.send_stalled(write, began + 20s)
+      }
+    })
   })
 }
