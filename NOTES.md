@@ -24,6 +24,7 @@
    shipment of N would have given it.
 10. Closing a request and reopening it straight away leaves everything as it was.
 11. Reopening never changes what any site has received.
+12. Nothing that a token's holder does can stop the admin from ending that token.
 
 ## Other rules
 - Urgency comes strictly first: a need gets nothing until every more urgent one in the same request
@@ -89,5 +90,7 @@
   lines of its own, and 20,000 with those under it (409 `too_many_lines`).
 - There are no quotas. A site can add any number of needs, and an office any number of shipments.
 - An admin sets up the places and the items, and each site and office has one token.
+- Calls that were under way when their token was replaced may still finish. That includes any that
+  were waiting for their turn, which they do for up to 30 s. Later ones get 401.
 - Ids are counted for all places together, so a new one tells how many records there are. A share of
   a short delivery also tells a little of what the others in the same request need.

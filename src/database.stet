@@ -465,5 +465,15 @@ pub Migrations is db.Schema {
       "consignment",
       "new.due <= old.due and (new.is_confirmed or not old.is_confirmed)",
     ),
+
+    // A row that refers to a place locks its keys until the commit, and such locks can overlap for
+    // ever. Postgres takes any unique column for a key, unless its index is partial.
+    db.step(
+      "token_is_not_a_key",
+      """
+        alter table place drop constraint place_token_hash_key;
+        create unique index place_token_hash_key on place (token_hash) where token_hash is not null
+        """,
+    ),
   ]
 }

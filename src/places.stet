@@ -17,7 +17,7 @@ pub fn add_routes(edit router: http.Router<Text>) {
   router.query("GET /places", list_places)
 
   // A token is never stored, so a retry can't be sent the same one. It gets a new one.
-  router.change("POST /places/:id/token", replace_token, key: :ignored)
+  router.write("POST /places/:id/token", replace_token)
 }
 
 type Kind = site | office
@@ -51,10 +51,11 @@ fn list_places(viewer: Viewer, edit tx: Tx, paging: Paging) -> Page<Place> {
   tx.page<Place>(viewer.places(), "id", paging.page())
 }
 
-// The place's last token stops working.
-fn replace_token(admin: Staff<Text>, edit tx: Tx, id: Int) -> http.Response {
+// The place's last token stops working. Whoever has it can keep every transaction's connection
+// busy, so this is a lone statement, which the pool keeps others for.
+fn replace_token(admin: Staff<Text>, id: Int) -> http.Response {
   token = auth.new_token()
-  tx.must_change(
+  _ = db.must_change(
     "update {access.places_for_admin(admin)} set token_hash = {token.hash} where id = {id}"
   )
   http.json_with_token(201, "token", token)

@@ -1,4 +1,5 @@
 import keys
+import tasks
 import server/scenarios { anonymous }
 import ./scene { admin, column, create_office, create_world, with_server }
 
@@ -14,6 +15,21 @@ test "only the admin hands out tokens, and a new token ends the last one" {
     expect admin().post("/places/99/token", "").status() == 404
     expect admin().post("/places/{region.id}/token", "").status() == 201
     expect region.get("/items").status() == 401
+  })
+}
+
+test "a call can't outlast its token by holding back its body" {
+  with_server(() => {
+    world = create_world()
+    slow = world.school.client.with_slow_body(40s)
+    (reply, _) = tasks.all(
+      () => slow.post("/needs", `{"item_id":1,"quantity":5,"urgency":"urgent"}`),
+      () => {
+        _ = tasks.sleep(1s)
+        expect admin().post("/places/{world.school.id}/token", "").status() == 201
+      },
+    )
+    expect reply.status() == 503 and column(admin().get("/needs"), "id") == []
   })
 }
 
