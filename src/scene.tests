@@ -250,3 +250,36 @@ pub fn with_old_close(scene: fn()) {
   closing: Sql = "update request set parent_id = null, is_closed = (id = 4)"
   test_db.run(main.main, database.Migrations.steps[..22], inserts: [old_delivery, closing], scene)
 }
+
+// The rows of a build that had no `under_ordered`. District 1 asked for 48, for site 2's need of 40,
+// and has had a delivery of 24. The site's receipt says that 10 came.
+pub fn with_old_receipt(scene: fn()) {
+  delivering: Sql = """
+    do $$ begin
+      insert into item (name, carton_size) values ('blanket', 12);
+      insert into place (name, kind, office_id, above) values
+        ('north', 'office', null, array[]::bigint[]), ('school', 'site', 1, array[1]);
+      insert into request (office_id, item_id, combined, from_stock, carton_size, asked, rounding,
+        unmet, lines_in_all) values (1, 1, 40, 0, 12, 48, 8, 16, 1);
+      insert into need (site_id, item_id, urgency, quantity, received, request_id)
+        values (2, 1, 'urgent', 40, 24, 1);
+      insert into line (request_id, place_id, need_id, quantity) values (1, 2, 1, 40);
+      insert into shipment (request_id, office_id, item_id, source, quantity, distributed,
+        left_over, key_hash) values (1, 1, 1, 'delivery', 24, 24, 0, 'key');
+      insert into distribution_list (shipment_id, office_id, item_id, units) values (1, 1, 1, 24);
+      insert into handover (shipment_id, office_id, to_id, need_id, units, still_unmet)
+        values (1, 1, 2, 1, 24, 16);
+    end $$
+    """
+  confirming: Sql = """
+    do $$ begin
+      update shipment set distributed = 10, missing = 14;
+      update distribution_list set missing = 14;
+      update handover set missing = 14;
+      update need set received = 10;
+      update request set unmet = 30;
+      update consignment set due = 10, is_confirmed = true where place_id = 2;
+    end $$
+    """
+  test_db.run(main.main, database.Migrations.steps[..41], inserts: [delivering, confirming], scene)
+}
