@@ -98,6 +98,8 @@ data Listed { desk: Desk, entry: Entry, want_ids: List<Int> }
 
 // A shipment. `got` and `lost` have an amount for each want that there was at the time.
 data Parcel {
+  bundle_id: Int,
+  is_stock: Bool,
   desk: Desk,
   quantity: Int,
   left_over: Int,
@@ -274,6 +276,21 @@ fn Model.between(self, upper: Consignment, want_at: Int) -> List<Int> {
   })
 }
 
+// What the supplier still owes on a request.
+fn Model.still_to_come(self, id: Int) -> Int {
+  var owed = @bundles[id - 1].asked
+  for at, parcel in @parcels {
+    if parcel.bundle_id != id or parcel.is_stock { continue }
+    receipt = @consignments.first_where(one => {
+      one.shipment_id == at + 1 and one.place_id == @office(parcel.desk).id and one.is_confirmed
+    })
+
+    owed -= receipt?.due else parcel.quantity
+  }
+
+  max(owed, 0)
+}
+
 // ## The steps
 
 fn Model.ask(edit self, asking: Asking) {
@@ -386,11 +403,11 @@ fn Model.combine(edit self, rolling: Rolling) {
   for id in need_ids { @wants[id - 1].holder = @bundles.size }
   for id in request_ids { @bundles[id - 1].parent = @bundles.size }
   expect reply.int_at("id") == @bundles.size and reply.int_at("combined") == combined
-  if from_stock > 0 { _ = @share(@bundles.size, from_stock) }
+  if from_stock > 0 { _ = @share(@bundles.size, from_stock, is_stock: true) }
 }
 
 // Hands out the newest shipment, compares every office's list, and returns what's left over.
-fn Model.share(edit self, id: Int, quantity: Int) -> Int {
+fn Model.share(edit self, id: Int, quantity: Int, is_stock: Bool) -> Int {
   before = copy self
   left = @hand_out(id, quantity)
   got = List.filled_by(@wants.size, at => @wants[at].received - before.wants[at].received)
@@ -407,7 +424,17 @@ fn Model.share(edit self, id: Int, quantity: Int) -> Int {
   }
 
   Bundle { desk, good, .. } = @bundles[id - 1]
-  @parcels.push(Parcel { desk, quantity, left_over: left, lost: got.map(_ => 0), got, listed })
+  @parcels.push(Parcel {
+    bundle_id: id,
+    is_stock,
+    desk,
+    quantity,
+    left_over: left,
+    lost: got.map(_ => 0),
+    got,
+    listed,
+  })
+
   for place in @offices + @sites {
     units = if place.id == @office(desk).id {
       quantity
@@ -482,7 +509,7 @@ fn Model.ship(edit self, id: Int, quantity: Int, is_stock: Bool) {
   }
 
   expect @send(id, quantity, is_stock, key).body == reply.body
-  left = @share(id, quantity)
+  left = @share(id, quantity, is_stock)
   expect reply.int_at("left_over") == left and reply.int_at("distributed") == quantity - left
   expect reply.text_at("source") == if is_stock { "stock" } else { "delivery" }
 }
@@ -571,7 +598,14 @@ fn Want.view(self) -> NeedView {
   }
 }
 
-data RequestView is Json { status: Text, parent_id: Int?, asked: Int, rounding: Int, unmet: Int }
+data RequestView is Json {
+  status: Text,
+  parent_id: Int?,
+  asked: Int,
+  rounding: Int,
+  unmet: Int,
+  under_ordered: Int = 0,
+}
 
 fn Model.request_view(self, id: Int) -> RequestView {
   Bundle { asked, parent, lacked_at_first, lacked_when_closed, .. } = @bundles[id - 1]
@@ -584,7 +618,33 @@ fn Model.request_view(self, id: Int) -> RequestView {
     "open"
   }
 
-  RequestView { status, parent_id: parent, asked, rounding: asked - lacked_at_first, unmet }
+  is_top = lacked_when_closed is none and parent is none
+  under_ordered = if is_top { max(unmet - @still_to_come(id), 0) } else { 0 }
+  RequestView {
+    status,
+    parent_id: parent,
+    asked,
+    rounding: asked - lacked_at_first,
+    unmet,
+    under_ordered,
+  }
+}
+
+// Whatever a site lacks is waiting, still to come or shown, and nothing is shown without a loss.
+fn Model.check_nothing_is_forgotten(self, shown: [RequestView]) {
+  for at, want in @wants {
+    if want.lacks == 0 or @waiting_wants(want.asking.shelter.desk, want.asking.good).has(at + 1) {
+      continue
+    }
+
+    holders = ids_where(@bundles, id => @leads_to(want.holder, id))
+    top = holders.last() else panic("a want that isn't waiting is held")
+    expect @lacks(top) <= @still_to_come(top) + shown[top - 1].under_ordered
+  }
+
+  if @parcels.all(parcel => parcel.lost.sum() == 0) {
+    expect shown.all(request => request.under_ordered == 0)
+  }
 }
 
 data ShipmentView is Json { quantity: Int, distributed: Int, left_over: Int, missing: Int }
@@ -600,8 +660,9 @@ fn Model.compare_records(self) {
   expect json.decode<List<NeedView>>(nation.get("/needs").json_at("items"))
     == @wants.map(want => want.view())
 
-  expect json.decode<List<RequestView>>(nation.get("/requests").json_at("items"))
-    == List.filled_by(@bundles.size, at => @request_view(at + 1))
+  shown = json.decode<List<RequestView>>(nation.get("/requests").json_at("items"))
+  @check_nothing_is_forgotten(shown)
+  expect shown == List.filled_by(@bundles.size, at => @request_view(at + 1))
 
   expect json.decode<List<ShipmentView>>(nation.get("/shipments").json_at("items"))
     == @parcels.map(parcel => parcel.view())
@@ -640,6 +701,7 @@ const opening: List<Step> = [
 
 // Every run ends with the hall asking for less and the camp in more of a hurry, and then a
 // delivery. Days later, the hall sends its first call again, and two places send short receipts.
+// Then comes most of an order, and some of that is lost.
 const ending: List<Step> = [
   :change(2, Changing { quantity: 10 }),
   :change(4, Changing { hurry: :urgent }),
@@ -648,11 +710,20 @@ const ending: List<Step> = [
   :ask_again(2),
   :confirm(1, 1),
   :confirm(6, 4),
+  :deliver(1, 90),
+  :confirm(1, 5),
 ]
 
 fn Model.compare_holdings(self) {
   for id in 1..=@bundles.size {
     expect column(@office(:nation).get("/requests/{id}/needs"), "id") == @wants_in(id)
+  }
+}
+
+fn Model.compare_under_ordered(self) {
+  for wanted in [true, false] {
+    expect column(@office(:nation).get("/requests?is_under_ordered={wanted}"), "id")
+      == ids_where(@bundles, id => (@request_view(id).under_ordered > 0) == wanted)
   }
 }
 
@@ -662,6 +733,7 @@ test "the server agrees with a plain model" (steps: Steps) {
     var model = Model.new()
     for step in opening + steps + ending { model.run(step) }
     model.compare_holdings()
+    model.compare_under_ordered()
   })
 }
 
@@ -688,5 +760,6 @@ test "the server agrees with the model whatever happens between closing and reop
 
     for step in ending { model.run(step) }
     model.compare_holdings()
+    model.compare_under_ordered()
   })
 }
