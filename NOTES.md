@@ -25,6 +25,8 @@
 10. Closing a request and reopening it straight away leaves everything as it was.
 11. Reopening never changes what any site has received.
 12. Nothing that a token's holder does can stop the admin from ending that token.
+13. Whatever a site still lacks is waiting to be combined, still to come, or shown as
+    `under_ordered`. That figure is 0 unless a receipt has reported a loss.
 
 ## Other rules
 - Urgency comes strictly first: a need gets nothing until every more urgent one in the same request

@@ -71,6 +71,30 @@ than are `due`,** an office records them as a stock fill, and a site lowers its 
 If that would leave a quantity of 0, the site withdraws the need. A lower place's loss isn't made
 good from what was left over, but the office can send that as a stock fill too.
 
+### Getting goods that nobody has ordered
+An order never grows, and nothing is ordered automatically. So after a loss, the sites can need more
+than will come. Every request shows that as `under_ordered`:
+- What's **still to come** is its `asked`, less what has arrived of its own deliveries. A delivery
+  counts for its `quantity`, or for what the recording office's own receipt says. Stock doesn't count.
+- `under_ordered` is its `unmet` less what's still to come. Neither is ever below 0.
+- It's 0 while the request is closed or held by another, so a loss shows on the request at the top.
+
+An office should look at `GET /requests?is_under_ordered=true`, and get those units in one of these ways:
+- Send them as a stock fill, from its stock or from what was left over.
+- Ask its supplier for more, and record that as a delivery, which may be more than was asked for.
+- Have the office above combine the request, which then counts for all that's `unmet`.
+- Close the request, and combine what it held again. The new one asks for all that's unmet, including
+  what was still to come. So it replaces the first order, and the supplier has to be told that.
+
+**Where the rule stops.** A figure of 0 doesn't promise that the goods will come.
+- It only knows of a loss from a receipt, and nothing of what a supplier will really send. What the
+  recording office's own receipt says didn't arrive counts as still to come, so it has to chase that.
+- It only counts a request's own deliveries. Once a higher request is closed, a lower one's whole
+  `asked` can count as still to come, even if it came through the higher one and was lost. That
+  request is listed as waiting, and the office above has to combine it again.
+- It doesn't count what was left over, or goods that were asked for outside the service, until
+  they're recorded as a shipment.
+
 ### Reopening a request
 If an office closed the wrong request, or the supplier sends another truck after all, it reopens the
 request. Combining the same needs anew would make a second order, which the supplier doesn't know.
@@ -105,7 +129,7 @@ So requests are closed from the top down, and reopened from the bottom up.
 | `POST /consignments/:id/receipt` | its place | Says how many units `arrived`, from 0 up to its `due` |
 | `GET /items`, `/places` | all | |
 | `GET /needs`, `/needs/:id` | all | Filters: `item_id`, `site_id`, `waiting_at` |
-| `GET /requests`, `/requests/:id` | all | Filters: `item_id`, `office_id`, `status`, `waiting_at`. By id, it has its `lines` |
+| `GET /requests`, `/requests/:id` | all | Filters: `item_id`, `office_id`, `status`, `waiting_at`, `is_under_ordered`. By id, it has its `lines` |
 | `GET /requests/:id/needs` | all | The original needs that it holds, however far down |
 | `GET /shipments` | all | Filter: `request_id` |
 | `GET /distribution-lists`, `/distribution-lists/:id` | all | Filters: `shipment_id`, `office_id`. By id, it has its `entries` |
@@ -171,7 +195,7 @@ adding up what's unmet and saving that aren't proved.
 **Proved, of an order** (src/cartons.stet): it's the fewest full cartons that cover what was combined
 less the stock, or nothing if the stock met every need. It covers what the sites still need at the
 time of combining. It doesn't grow afterward, so if a receipt shows that stock was lost, `unmet` can
-be more than `asked`.
+be more than `asked`. That `under_ordered` then shows it is only tested.
 
 **Where the proofs stop.** They don't see any SQL, so they don't say that the right rows are read,
 oldest first, or that the result is saved as it is. Nor do they cover adding up the totals that an
@@ -208,6 +232,8 @@ whose request wasn't read, cause a panic, and then nothing is saved.
 - That closing and reopening straight away leaves everything as it was, and that reopening changes
   nothing that a site has received. The model reopens requests after any other steps. Others are
   reopened through faults, as their needs change, and after an older build closed them.
+- That whatever a site lacks is waiting, still to come or shown as `under_ordered`, and that this is
+  0 until something is lost. The model checks both after every step, as well as the figure itself.
 - What's listed as waiting, and when a site may ask again.
 - Who may see and do what, both between regions and within one. Two servers that differ in one
   district's records give another district the same replies, apart from the ids of new records.

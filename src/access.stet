@@ -10,6 +10,7 @@ import server/http { SignedIn, Staff }
 import server/row_ids
 import server/tables
 import server/verbs
+import ./requests { Request }
 
 // ## Callers
 
@@ -295,6 +296,23 @@ pub fn ReceiptTurn.shipments(self) -> sql.Writable<Shipments, sql.Everyone> {
 pub fn Viewer.shipments(self) -> sql.Rows<Shipments> {
   Shipments.rows().where("office_id in (select place.id from {@places()})").read_only()
 }
+
+// Beside each request is how much has `arrived` of its own deliveries. Whoever has the request may
+// see those. Unless some of one is missing, its office's receipt can't say less than its quantity.
+pub fn with_arrived(requests: sql.Rows<Requests>) -> sql.Rows<WithArrived> {
+  """
+    select request.*, (
+      select coalesce(sum(case when shipment.missing = 0 then shipment.quantity else (
+        select consignment.due from {Consignments.rows()}
+        where consignment.shipment_id = shipment.id and consignment.place_id = shipment.office_id
+      ) end), 0)
+      from {Shipments.rows()} where shipment.request_id = request.id and shipment.source = 'delivery'
+    ) as arrived
+    from {requests}
+    """
+}
+
+pub data WithArrived is Row { request: Request, arrived: i128 }
 
 pub type Lists {}
 Lists is tables.Shared { name = "distribution_list" }

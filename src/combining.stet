@@ -10,7 +10,7 @@ import ./access { Office, OfficeTurn }
 import ./cartons
 import ./items
 import ./needs { Need }
-import ./requests { Request }
+import ./requests { Report, Request }
 import ./retries { Key }
 import ./shipments
 import ./units { CartonSize, Total }
@@ -68,7 +68,7 @@ fn Member.outstanding(self) -> Int { @unmet + @rounding }
 
 data NewLine is Row { request_id: Int, place_id: Int, need_id: Int?, part_id: Int?, quantity: Int }
 
-fn combine(office: Office, edit tx: Tx, key: Key, new: NewRequest) -> Created<Request> {
+fn combine(office: Office, edit tx: Tx, key: Key, new: NewRequest) -> Created<Report> {
   if new.from_stock > 0 { key.check_is_sent() }
   item = items.named(edit tx, new.item_id)
   turn = office.turn_for_item(edit tx, new.item_id)
@@ -93,10 +93,11 @@ fn combine(office: Office, edit tx: Tx, key: Key, new: NewRequest) -> Created<Re
     """))
 
   hold(edit tx, turn, request.id, members)
-  if new.from_stock == 0 { return Created(request) }
+  if new.from_stock > 0 {
+    _ = shipments.share_down(edit tx, turn, request, key, :stock, new.from_stock)
+  }
 
-  _ = shipments.share_down(edit tx, turn, request, key, :stock, new.from_stock)
-  Created(row.required(tx.find<Request>(turn.own_requests(), request.id)))
+  Created(requests.report(edit tx, turn, request.id))
 }
 
 fn find_members(edit tx: Tx, turn: OfficeTurn, new: NewRequest) -> List<Member> {

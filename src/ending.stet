@@ -6,7 +6,7 @@ import server/row
 import server/verbs { Verbs }
 import ./access { Office, Site }
 import ./needs { Need }
-import ./requests { Request }
+import ./requests { Report }
 
 pub fn add_routes(edit router: http.Router<Text>) {
   router.change("POST /requests/:id/close", close)
@@ -14,7 +14,7 @@ pub fn add_routes(edit router: http.Router<Text>) {
 }
 
 // The office expects no more deliveries, so what the request held may be combined again.
-fn close(office: Office, edit tx: Tx, id: Int) -> Request {
+fn close(office: Office, edit tx: Tx, id: Int) -> Report {
   turn = office.turn_for_request(edit tx, id)
   request = requests.find_unclosed(edit tx, turn, id)
 
@@ -28,11 +28,8 @@ fn close(office: Office, edit tx: Tx, id: Int) -> Request {
 
   tx.execute("update {turn.needs_under()} set request_id = null where request_id = {id}")
   tx.execute("update {turn.requests_under()} set parent_id = null where parent_id = {id}")
-  row.required(
-    tx.execute_one<Request>(
-      "update {turn.own_requests()} set is_closed = true where id = {id} returning *"
-    )
-  )
+  tx.must_change("update {turn.own_requests()} set is_closed = true where id = {id}")
+  requests.report(edit tx, turn, id)
 }
 
 // The site needs no more of it, and keeps what it has received.

@@ -604,7 +604,7 @@ data RequestView is Json {
   asked: Int,
   rounding: Int,
   unmet: Int,
-  under_ordered: Int = 0,
+  under_ordered: Int,
 }
 
 fn Model.request_view(self, id: Int) -> RequestView {

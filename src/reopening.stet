@@ -7,7 +7,7 @@ import server/row
 import server/verbs { Verbs }
 import ./access { Office }
 import ./needs { Need }
-import ./requests { Request }
+import ./requests { Report, Request }
 import ./units { Total }
 
 pub fn add_routes(edit router: http.Router<Text>) {
@@ -17,7 +17,7 @@ pub fn add_routes(edit router: http.Router<Text>) {
 data Line is Row { need_id: Int?, part_id: Int? }
 
 // Nothing holds a closed request, so there's no total above it to raise.
-fn reopen(office: Office, edit tx: Tx, id: Int) -> Request {
+fn reopen(office: Office, edit tx: Tx, id: Int) -> Report {
   turn = office.turn_for_request(edit tx, id)
   if row.required(tx.find<Request>(turn.own_requests(), id)).status != :closed {
     fail error.conflict("That request isn't closed.", code: "not_closed")
@@ -32,9 +32,10 @@ fn reopen(office: Office, edit tx: Tx, id: Int) -> Request {
 
   unmet: Total = own_needs.sum(need => Int(need.unmet)) + parts.sum(part => Int(part.unmet))
   requests.hold(edit tx, turn, id, need_ids, part_ids)
-  row.required(tx.execute_one<Request>("""
-    update {turn.own_requests()} set is_closed = false, unmet = {unmet} where id = {id} returning *
-    """))
+  tx.must_change(
+    "update {turn.own_requests()} set is_closed = false, unmet = {unmet} where id = {id}"
+  )
+  requests.report(edit tx, turn, id)
 }
 
 // Fails with 409 if holding these again could put a need on order twice. That goes for one that

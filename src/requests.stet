@@ -38,7 +38,25 @@ pub data Request is Row {
   lines_in_all: Int,  // its own lines, and those of every request under it
 }
 
-pub Request is Json { writes_null = true }
+Request is Json { writes_null = true }
+
+// A request as every route shows it.
+pub data Report is Json, Row { request: format.Flat<Request>, under_ordered: Total }
+
+// What's under-ordered is what the sites need beyond what's still to come. It shows on the request
+// at the top, since that's the one which takes deliveries.
+fn reports(rows: sql.Rows<Requests>) -> sql.Rows<Report> {
+  """
+    select *, case when status = 'open' and parent_id is null
+      then greatest(unmet - greatest(asked - arrived, 0), 0) else 0 end::bigint as under_ordered
+    from {access.with_arrived(rows)}
+    """
+}
+
+// One of the office's own requests, as it now stands.
+pub fn report(edit tx: Tx, turn: OfficeTurn, id: Int) -> Report {
+  row.required(tx.find<Report>(reports(turn.own_requests().read_only()), id))
+}
 
 // One of the office's own requests that it hasn't closed.
 pub fn find_unclosed(edit tx: Tx, turn: OfficeTurn, id: Int) -> Request {
@@ -110,9 +128,10 @@ data Filter is http.Query {
   office_id: Int? = none,
   status: Status? = none,
   waiting_at: Int? = none,
+  is_under_ordered: Bool? = none,
 }
 
-fn list_requests(viewer: Viewer, edit tx: Tx, filter: Filter, paging: Paging) -> Page<Request> {
+fn list_requests(viewer: Viewer, edit tx: Tx, filter: Filter, paging: Paging) -> Page<Report> {
   var rows = viewer.requests()
   if filter.item_id is some(item_id) { rows = rows.where("item_id = {item_id}") }
   if filter.office_id is some(office_id) { rows = rows.where("office_id = {office_id}") }
@@ -124,19 +143,24 @@ fn list_requests(viewer: Viewer, edit tx: Tx, filter: Filter, paging: Paging) ->
     )
   }
 
-  tx.page<Request>(rows, "id", paging.page())
+  var shown = reports(rows)
+  if filter.is_under_ordered is some(wanted) {
+    shown = shown.where("(under_ordered > 0) = {wanted}")
+  }
+
+  tx.page<Report>(shown, "id", paging.page())
 }
 
 data Line is Json, Row { place_id: Int, need_id: Int?, request_id: Int?, quantity: Total }
-data WithLines is Json { request: format.Flat<Request>, lines: List<Line> }
+data WithLines is Json { report: format.Flat<Report>, lines: List<Line> }
 
 fn show_request(viewer: Viewer, edit tx: Tx, id: Int) -> WithLines {
-  request = error.found(tx.find<Request>(viewer.requests(), id))
+  found = error.found(tx.find<Report>(reports(viewer.requests()), id))
   lines = tx.all<Line>("""
     select place_id, need_id, part_id as request_id, quantity from {viewer.lines()}
     where line.request_id = {id} order by line.id
     """)
-  WithLines { request: format.Flat(request), lines }
+  WithLines { report: format.Flat(found), lines }
 }
 
 // The original needs that a request holds, through every office in between.

@@ -251,8 +251,8 @@ pub fn with_old_close(scene: fn()) {
   test_db.run(main.main, database.Migrations.steps[..22], inserts: [old_delivery, closing], scene)
 }
 
-// The rows of a build that had no `under_ordered`. District 1 asked for 48, for site 2's need of 40,
-// and has had a delivery of 24. The site's receipt says that 10 came.
+// The rows of a build that had no `under_ordered`. District 1 asked for 48, for site 2's need of
+// 40, and has had a delivery of 24. The site's receipt says that 10 came.
 pub fn with_old_receipt(scene: fn()) {
   delivering: Sql = """
     do $$ begin
