@@ -4,7 +4,7 @@ import keys
 import tasks
 import server/scenarios { Reply }
 import ./scene {
-  Combining, Party, World, admin, column, create_ladder, create_world, sign_in_as, why,
+  Combining, Party, World, admin, all_records, column, create_ladder, create_world, sign_in_as, why,
   with_old_close, with_server,
 }
 
@@ -14,12 +14,6 @@ with Keys, keys.KeyChecks = scene.test_keys()
 // The ids of the needs and of the requests that the office could combine now.
 fn Party.waiting(self) -> (List<Int>, List<Int>) {
   (column(@get("/needs?waiting_at={@id}"), "id"), column(@get("/requests?waiting_at={@id}"), "id"))
-}
-
-// Every record that a call could change, as it's listed.
-fn all_records() -> List<Text> {
-  lists = ["/needs", "/requests", "/shipments", "/distribution-lists", "/consignments"]
-  lists.map(path => copy admin().get(path).body)
 }
 
 // Tries to reopen the request, and checks that nothing changed.

@@ -89,6 +89,15 @@ pub fn column(reply: Reply, field: Str, list: Str = "items") -> List<Int> {
   List.filled_by(reply.int_at("{list}.size"), at => reply.int_at("{list}.{at}.{field}"))
 }
 
+// Every record that a call could change, as it's listed.
+pub fn all_records() -> List<Text> {
+  lists = [
+    "/items", "/places", "/needs", "/requests", "/shipments", "/distribution-lists",
+    "/consignments",
+  ]
+  lists.map(path => copy admin().get(path).body)
+}
+
 // The status and the code of a refusal.
 pub fn why(reply: Reply) -> (Int, Text) { (reply.status(), reply.text_at("code")) }
 
