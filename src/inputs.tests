@@ -1,7 +1,8 @@
 // What a caller sends is either used or refused.
+import json
 import keys
-import server/scenarios
-import ./scene { Combining, admin, create_world, with_server }
+import server/scenarios { TestClient }
+import ./scene { Combining, World, admin, all_records, create_world, with_server }
 
 with scenarios
 with Keys, keys.KeyChecks = scene.test_keys()
@@ -22,5 +23,54 @@ test "a call that takes no body is refused if it has one" {
 
     expect admin().post("/places/{school.id}/token", `{"keep_old": true}`).status() == 400
     expect school.get("/items").status() == 200
+  })
+}
+
+// A write that would succeed. `fields` are what's between the braces of its body.
+data Call { client: TestClient, path: Text, fields: Text = "" }
+
+// One for each route that writes. They can be sent in this order.
+fn World.every_write(self) -> List<Call> {
+  _ = @north.combine(Combining { need_ids: [@school.ask(1, 40)] })
+  (site, office) = (@school.client, @north.client)
+  calls: List<Call> = [
+    Call { client: admin(), path: "/items", fields: `"name":"tent","carton_size":1` },
+    Call { client: admin(), path: "/places", fields: `"name":"east","kind":"office"` },
+    Call { client: site, path: "/needs", fields: `"item_id":2,"quantity":9,"urgency":"urgent"` },
+    Call { client: site, path: "/needs/2/change", fields: `"quantity":8` },
+    Call { client: office, path: "/requests", fields: `"item_id":2,"need_ids":[2]` },
+    Call { client: office, path: "/requests/1/deliveries", fields: `"quantity":5` },
+    Call { client: office, path: "/requests/1/stock-fills", fields: `"quantity":5` },
+    Call { client: office, path: "/consignments/1/receipt", fields: `"arrived":4` },
+    Call { client: office, path: "/requests/1/close" },
+    Call { client: office, path: "/requests/1/reopen" },
+    Call { client: site, path: "/needs/1/withdraw" },
+    Call { client: admin(), path: "/places/{@school.id}/token" },
+  ]
+  calls
+}
+
+// Bodies that say more than the call's own, or something else.
+fn Call.wrong_bodies(self, name: Str) -> List<Text> {
+  stray = "{json.quote("x{name}")}:null"
+  own = "\{{@fields}}"
+  more = if @fields.is_empty() { "\{{stray}}" } else { "\{{@fields},{stray}}" }
+  [more, "{own}\{{stray}}", "[{own}]", "x{name}", json.quote(name), "null", "[]", "5", "\{", " "]
+}
+
+test "no write ignores any of its body, and one that's refused changes nothing" (name: Text) {
+  set_time_limit(5m)
+  with_server(() => {
+    world = create_world()
+    for call in world.every_write() {
+      client = call.client.with_header("idempotency-key", call.path)
+      before = all_records()
+      for body in call.wrong_bodies(name) {
+        expect (call.path, client.post(call.path, body).status()) == (call.path, 400)
+      }
+
+      expect all_records() == before and world.school.get("/items").status() == 200
+      expect client.post(call.path, "\{ {call.fields} }\n").status() is 200 | 201
+    }
   })
 }
