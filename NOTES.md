@@ -27,6 +27,7 @@
 12. Nothing that a token's holder does can stop the admin from ending that token.
 13. Whatever a site still lacks is waiting to be combined, still to come, or shown as
     `under_ordered`. That figure is 0 unless a receipt has reported a loss.
+14. A call that's refused for its body or its query changes nothing.
 
 ## Other rules
 - Urgency comes strictly first: a need gets nothing until every more urgent one in the same request

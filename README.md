@@ -139,6 +139,10 @@ A place sees its own records and those of the places under it, and the admin see
 `waiting_at=OFFICE_ID` lists what that office could combine now. A list has up to 200 `items`, and
 its `next` goes in `after`. `GET /healthz` needs no token.
 
+Withdrawing, closing, reopening and replacing a token take no body, an empty one or `{}`. Any other
+gets 400, and so does a field that another write doesn't have. To give up part of a need, change its
+`quantity`.
+
 These calls need an `Idempotency-Key` header, or get 400 `key_required`: a delivery, a stock fill,
 combining with `from_stock` above 0, and a need with `is_additional`. A retry has to send the same
 key and body, however much later, and the place can't use that key for another shipment or need. Any

@@ -5,6 +5,7 @@ import server/http
 import server/row
 import server/verbs { Verbs }
 import ./access { Office, Site }
+import ./inputs { NoBody }
 import ./needs { Need }
 import ./requests { Report }
 
@@ -14,7 +15,7 @@ pub fn add_routes(edit router: http.Router<Text>) {
 }
 
 // The office expects no more deliveries, so what the request held may be combined again.
-fn close(office: Office, edit tx: Tx, id: Int) -> Report {
+fn close(office: Office, edit tx: Tx, id: Int, _body: NoBody) -> Report {
   turn = office.turn_for_request(edit tx, id)
   request = requests.find_unclosed(edit tx, turn, id)
 
@@ -33,7 +34,7 @@ fn close(office: Office, edit tx: Tx, id: Int) -> Report {
 }
 
 // The site needs no more of it, and keeps what it has received.
-fn withdraw(site: Site, edit tx: Tx, id: Int) -> Need {
+fn withdraw(site: Site, edit tx: Tx, id: Int, _body: NoBody) -> Need {
   turn = site.turn_for_need(edit tx, id)
   need = row.required(tx.find<Need>(turn.needs(), id))
   requests.reduce_unmet(edit tx, turn.requests_over(), need.request_id, need.unmet)

@@ -10,6 +10,7 @@ import server/row
 import server/row_ids { Id }
 import server/verbs { Verbs }
 import ./access { Places, Viewer }
+import ./inputs { NoBody }
 import ./units { Name, Paging }
 
 pub fn add_routes(edit router: http.Router<Text>) {
@@ -53,7 +54,7 @@ fn list_places(viewer: Viewer, edit tx: Tx, paging: Paging) -> Page<Place> {
 
 // The place's last token stops working. Whoever has it can keep every transaction's connection
 // busy, so this is a lone statement, which the pool keeps others for.
-fn replace_token(admin: Staff<Text>, id: Int) -> http.Response {
+fn replace_token(admin: Staff<Text>, id: Int, _body: NoBody) -> http.Response {
   token = auth.new_token()
   _ = db.must_change(
     "update {access.places_for_admin(admin)} set token_hash = {token.hash} where id = {id}"

@@ -6,6 +6,7 @@ import server/http
 import server/row
 import server/verbs { Verbs }
 import ./access { Office }
+import ./inputs { NoBody }
 import ./needs { Need }
 import ./requests { Report, Request }
 import ./units { Total }
@@ -17,7 +18,7 @@ pub fn add_routes(edit router: http.Router<Text>) {
 data Line is Row { need_id: Int?, part_id: Int? }
 
 // Nothing holds a closed request, so there's no total above it to raise.
-fn reopen(office: Office, edit tx: Tx, id: Int) -> Report {
+fn reopen(office: Office, edit tx: Tx, id: Int, _body: NoBody) -> Report {
   turn = office.turn_for_request(edit tx, id)
   if row.required(tx.find<Request>(turn.own_requests(), id)).status != :closed {
     fail error.conflict("That request isn't closed.", code: "not_closed")
