@@ -2,7 +2,7 @@
 import json
 import keys
 import server/scenarios { TestClient }
-import ./scene { Combining, World, admin, all_records, create_world, with_server }
+import ./scene { Combining, World, admin, all_records, column, create_world, with_server }
 
 with scenarios
 with Keys, keys.KeyChecks = scene.test_keys()
@@ -72,5 +72,28 @@ test "no write ignores any of its body, and one that's refused changes nothing" 
       expect all_records() == before and world.school.get("/items").status() == 200
       expect client.post(call.path, "\{ {call.fields} }\n").status() is 200 | 201
     }
+  })
+}
+
+test "a list refuses a filter that it doesn't have, and says which" {
+  with_server(() => {
+    world = create_world()
+    _ = world.request_blankets()
+    for (path, name) in [
+      ("/shipments", "item_id"),
+      ("/needs", "item"),
+      ("/needs", "request_id"),
+      ("/consignments", "item_id"),
+      ("/places", "office_id"),
+      ("/requests/1/needs", "site_id"),
+    ] {
+      reply = world.region.get("{path}?{name}=1")
+      expect reply.status() == 400 and reply.text_at("field") == name
+      expect reply.text_at("error").contains(name)
+    }
+
+    first = world.region.get("/needs?item_id=1&limit=1")
+    second = world.region.get("/needs?item_id=1&limit=1&after={first.text_at("next")}")
+    expect column(first, "id") + column(second, "id") == [1, 2]
   })
 }
