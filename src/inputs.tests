@@ -2,7 +2,7 @@
 import json
 import keys
 import server/scenarios { TestClient }
-import ./scene { Combining, World, admin, all_records, column, create_world, with_server }
+import ./scene { Combining, World, admin, all_records, column, create_world, why, with_server }
 
 with scenarios
 with Keys, keys.KeyChecks = scene.test_keys()
@@ -95,5 +95,41 @@ test "a list refuses a filter that it doesn't have, and says which" {
     first = world.region.get("/needs?item_id=1&limit=1")
     second = world.region.get("/needs?item_id=1&limit=1&after={first.text_at("next")}")
     expect column(first, "id") + column(second, "id") == [1, 2]
+  })
+}
+
+// Every list and its filters, as README.md has them.
+const lists: List<(Str, List<Str>)> = [
+  ("/items", []),
+  ("/places", []),
+  ("/needs", ["item_id", "site_id", "waiting_at"]),
+  ("/requests", ["item_id", "office_id", "status", "waiting_at", "is_under_ordered"]),
+  ("/requests/1/needs", []),
+  ("/shipments", ["request_id"]),
+  ("/distribution-lists", ["shipment_id", "office_id"]),
+  ("/consignments", ["shipment_id", "place_id", "is_confirmed"]),
+]
+
+test "each list takes its own names, however they're encoded, and no others" (stray: Text) {
+  set_time_limit(5m)
+  with_server(() => {
+    world = create_world()
+    _ = world.request_blankets()
+    names = Set.of(lists.flat_map(((_, filters)) => filters) + ["after", stray, "LIMIT", "limit[]"])
+    for (path, filters) in lists {
+      for name in names {
+        // An empty value filters nothing, so it suits each name.
+        reply = world.region.get("{path}?%6cimit=5&&{name.percent_encode()}=")
+        if filters.has(name) or name == "after" {
+          expect reply.status() == 200
+        } else {
+          expect (path, name, reply.status()) == (path, name, 400)
+        }
+      }
+
+      for query in ["flag", "=1", "%zz=1", "%ff=1", "x=1;limit=1", "?limit=1", "limit%3D1"] {
+        expect why(world.region.get("{path}?{query}")) == (400, "unknown_name")
+      }
+    }
   })
 }
