@@ -137,7 +137,8 @@ So requests are closed from the top down, and reopened from the bottom up.
 
 A place sees its own records and those of the places under it, and the admin sees all.
 `waiting_at=OFFICE_ID` lists what that office could combine now. A list has up to 200 `items`, and
-its `next` goes in `after`. `GET /healthz` needs no token.
+its `next` goes in `after`. `limit` asks for fewer. Any other name that isn't one of that list's
+filters gets 400 `unknown_name`, with the name in `field`. `GET /healthz` needs no token.
 
 Withdrawing, closing, reopening and replacing a token take no body, an empty one or `{}`. Any other
 gets 400, and so does a field that another write doesn't have. To give up part of a need, change its

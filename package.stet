@@ -8,3 +8,6 @@ limits src/main.stet
   // One file says which rows a statement can reach. Plain SQL can reach any.
   only src/access may use server/tables
   nobody may use db.unchecked
+
+  // A list can't get its page without having its query's names checked.
+  only src/inputs may use owned.Wanted.page, http.Request.any_sent

@@ -5,7 +5,8 @@ import server/db { Page, Tx }
 import server/http
 import server/verbs { Verbs }
 import ./access { Viewer }
-import ./units { Paging, Total }
+import ./inputs { Paging }
+import ./units { Total }
 
 pub fn add_routes(edit router: http.Router<Text>) {
   router.query("GET /consignments", list_consignments)
@@ -32,6 +33,7 @@ fn list_consignments(
   edit tx: Tx,
   filter: Filter,
   paging: Paging,
+  call: http.Request,
 ) -> Page<Consignment> {
   var rows = viewer.consignments()
   if filter.shipment_id is some(shipment_id) { rows = rows.where("shipment_id = {shipment_id}") }
@@ -40,5 +42,5 @@ fn list_consignments(
     rows = rows.where("is_confirmed = {is_confirmed}")
   }
 
-  tx.page<Consignment>(rows, "id", paging.page())
+  tx.page<Consignment>(rows, "id", inputs.page<Filter>(call, paging))
 }

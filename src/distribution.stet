@@ -7,7 +7,8 @@ import server/db { Page, Tx }
 import server/http
 import server/verbs { Verbs }
 import ./access { Viewer }
-import ./units { Paging, Total }
+import ./inputs { Paging }
+import ./units { Total }
 
 pub fn add_routes(edit router: http.Router<Text>) {
   router.query("GET /distribution-lists", list_lists)
@@ -26,11 +27,17 @@ data Heading is Json, Row {
 
 data Filter is http.Query { shipment_id: Int? = none, office_id: Int? = none }
 
-fn list_lists(viewer: Viewer, edit tx: Tx, filter: Filter, paging: Paging) -> Page<Heading> {
+fn list_lists(
+  viewer: Viewer,
+  edit tx: Tx,
+  filter: Filter,
+  paging: Paging,
+  call: http.Request,
+) -> Page<Heading> {
   var rows = viewer.lists()
   if filter.shipment_id is some(shipment_id) { rows = rows.where("shipment_id = {shipment_id}") }
   if filter.office_id is some(office_id) { rows = rows.where("office_id = {office_id}") }
-  tx.page<Heading>(rows, "id", paging.page())
+  tx.page<Heading>(rows, "id", inputs.page<Filter>(call, paging))
 }
 
 data Entry is Json, Row {

@@ -7,7 +7,8 @@ import server/http { Created, Staff }
 import server/row_ids { Id }
 import server/verbs { Verbs }
 import ./access { Items, Viewer }
-import ./units { CartonSize, Name, Paging }
+import ./inputs { NoFilter, Paging }
+import ./units { CartonSize, Name }
 
 pub fn add_routes(edit router: http.Router<Text>) {
   router.change("POST /items", add_item)
@@ -26,8 +27,8 @@ fn add_item(admin: Staff<Text>, edit tx: Tx, new: NewItem) -> Created<Item> {
   Created(added else fail error.conflict("There's an item of that name.", code: "name_taken"))
 }
 
-fn list_items(_: Viewer, edit tx: Tx, paging: Paging) -> Page<Item> {
-  tx.page<Item>(access.items(), "id", paging.page())
+fn list_items(_: Viewer, edit tx: Tx, paging: Paging, call: http.Request) -> Page<Item> {
+  tx.page<Item>(access.items(), "id", inputs.page<NoFilter>(call, paging))
 }
 
 // The item that a body's `item_id` names.

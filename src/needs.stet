@@ -7,9 +7,10 @@ import server/http { Created }
 import server/row
 import server/verbs { Verbs }
 import ./access { Site, SiteTurn, Viewer }
+import ./inputs { Paging }
 import ./items
 import ./retries { Key }
-import ./units { Paging, Quantity, Units, Urgency }
+import ./units { Quantity, Units, Urgency }
 
 pub fn add_routes(edit router: http.Router<Text>) {
   router.change("POST /needs", add_need)
@@ -87,7 +88,13 @@ fn is_waiting_for(edit tx: Tx, turn: SiteTurn, item_id: Int) -> Bool {
 // `waiting_at` picks those that an office could combine now.
 data Filter is http.Query { item_id: Int? = none, site_id: Int? = none, waiting_at: Int? = none }
 
-fn list_needs(viewer: Viewer, edit tx: Tx, filter: Filter, paging: Paging) -> Page<Need> {
+fn list_needs(
+  viewer: Viewer,
+  edit tx: Tx,
+  filter: Filter,
+  paging: Paging,
+  call: http.Request,
+) -> Page<Need> {
   var rows = viewer.needs()
   if filter.item_id is some(item_id) { rows = rows.where("item_id = {item_id}") }
   if filter.site_id is some(site_id) { rows = rows.where("site_id = {site_id}") }
@@ -97,7 +104,7 @@ fn list_needs(viewer: Viewer, edit tx: Tx, filter: Filter, paging: Paging) -> Pa
       rows.where("unmet > 0 and request_id is null and site_id in (select place.id from {askers})")
   }
 
-  tx.page<Need>(rows, "id", paging.page())
+  tx.page<Need>(rows, "id", inputs.page<Filter>(call, paging))
 }
 
 fn show_need(viewer: Viewer, edit tx: Tx, id: Int) -> Need {

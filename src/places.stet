@@ -10,8 +10,8 @@ import server/row
 import server/row_ids { Id }
 import server/verbs { Verbs }
 import ./access { Places, Viewer }
-import ./inputs { NoBody }
-import ./units { Name, Paging }
+import ./inputs { NoBody, NoFilter, Paging }
+import ./units { Name }
 
 pub fn add_routes(edit router: http.Router<Text>) {
   router.change("POST /places", add_place)
@@ -48,8 +48,8 @@ fn add_place(admin: Staff<Text>, edit tx: Tx, new: NewPlace) -> Created<Place> {
     """)))
 }
 
-fn list_places(viewer: Viewer, edit tx: Tx, paging: Paging) -> Page<Place> {
-  tx.page<Place>(viewer.places(), "id", paging.page())
+fn list_places(viewer: Viewer, edit tx: Tx, paging: Paging, call: http.Request) -> Page<Place> {
+  tx.page<Place>(viewer.places(), "id", inputs.page<NoFilter>(call, paging))
 }
 
 // The place's last token stops working. Whoever has it can keep every transaction's connection

@@ -8,9 +8,10 @@ import server/http
 import server/row
 import server/verbs { Verbs }
 import ./access { OfficeTurn, Requests, Viewer }
+import ./inputs { NoFilter, Paging }
 import ./needs { Need }
 import ./tally { Tally }
-import ./units { CartonSize, Paging, Total }
+import ./units { CartonSize, Total }
 
 pub fn add_routes(edit router: http.Router<Text>) {
   router.query("GET /requests", list_requests)
@@ -131,7 +132,13 @@ data Filter is http.Query {
   is_under_ordered: Bool? = none,
 }
 
-fn list_requests(viewer: Viewer, edit tx: Tx, filter: Filter, paging: Paging) -> Page<Report> {
+fn list_requests(
+  viewer: Viewer,
+  edit tx: Tx,
+  filter: Filter,
+  paging: Paging,
+  call: http.Request,
+) -> Page<Report> {
   var rows = viewer.requests()
   if filter.item_id is some(item_id) { rows = rows.where("item_id = {item_id}") }
   if filter.office_id is some(office_id) { rows = rows.where("office_id = {office_id}") }
@@ -148,7 +155,7 @@ fn list_requests(viewer: Viewer, edit tx: Tx, filter: Filter, paging: Paging) ->
     shown = shown.where("(under_ordered > 0) = {wanted}")
   }
 
-  tx.page<Report>(shown, "id", paging.page())
+  tx.page<Report>(shown, "id", inputs.page<Filter>(call, paging))
 }
 
 data Line is Json, Row { place_id: Int, need_id: Int?, request_id: Int?, quantity: Total }
@@ -164,8 +171,15 @@ fn show_request(viewer: Viewer, edit tx: Tx, id: Int) -> WithLines {
 }
 
 // The original needs that a request holds, through every office in between.
-fn trace_needs(viewer: Viewer, edit tx: Tx, id: Int, paging: Paging) -> Page<Need> {
+fn trace_needs(
+  viewer: Viewer,
+  edit tx: Tx,
+  id: Int,
+  paging: Paging,
+  call: http.Request,
+) -> Page<Need> {
+  page = inputs.page<NoFilter>(call, paging)
   _ = error.found(tx.find<Request>(viewer.requests(), id))
   holders = ids_from(edit tx, viewer.requests(), id)
-  tx.page<Need>(viewer.needs().where("request_id = any({holders})"), "id", paging.page())
+  tx.page<Need>(viewer.needs().where("request_id = any({holders})"), "id", page)
 }

@@ -9,10 +9,11 @@ import server/verbs { Verbs }
 import ./access { Office, OfficeTurn, Viewer }
 import ./allotment { Allotment }
 import ./handovers { Handover }
+import ./inputs { Paging }
 import ./needs { Need }
 import ./requests { Request }
 import ./retries { Key }
-import ./units { Paging, Total }
+import ./units { Total }
 
 pub fn add_routes(edit router: http.Router<Text>) {
   router.query("GET /shipments", list_shipments)
@@ -41,10 +42,16 @@ pub data Shipment is Json, Row {
 
 data Filter is http.Query { request_id: Int? = none }
 
-fn list_shipments(viewer: Viewer, edit tx: Tx, filter: Filter, paging: Paging) -> Page<Shipment> {
+fn list_shipments(
+  viewer: Viewer,
+  edit tx: Tx,
+  filter: Filter,
+  paging: Paging,
+  call: http.Request,
+) -> Page<Shipment> {
   var rows = viewer.shipments()
   if filter.request_id is some(request_id) { rows = rows.where("request_id = {request_id}") }
-  tx.page<Shipment>(rows, "id", paging.page())
+  tx.page<Shipment>(rows, "id", inputs.page<Filter>(call, paging))
 }
 
 pub type Amount = Total where it > 0

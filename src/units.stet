@@ -2,7 +2,6 @@
 
 import json { Json }
 import sql { Row }
-import server/owned
 
 pub const max_quantity = 1_000_000_000
 
@@ -17,9 +16,6 @@ pub type CartonSize = Int where 1 <= it <= 1_000_000
 
 pub type Name = Text
   where not it.is_blank() and it.char_count() <= 100, "must be 1 to 100 characters"
-
-// Reads a list's `after` and `limit` from the query string.
-pub type Paging = owned.Wanted<200>
 
 pub table Urgency | rank: Int {
   routine         | 0
