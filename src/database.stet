@@ -475,5 +475,83 @@ pub Migrations is db.Schema {
         create unique index place_token_hash_key on place (token_hash) where token_hash is not null
         """,
     ),
+
+    // Postgres picks an index by what earlier shipments were like. Any that has `shipment_id` can
+    // look as good as the right one, and each line's check then reads the whole shipment. But it
+    // can't use one that `is not null` unless a lookup names that column, so now only one fits
+    // each.
+    db.step(
+      "index_handover_from_office",
+      """
+        create index concurrently if not exists handover_from_office
+        on handover (shipment_id, office_id) where office_id is not null
+        """,
+    ),
+    db.step(
+      "index_handover_to_place",
+      """
+        create index concurrently if not exists handover_to_place
+        on handover (shipment_id, to_id) where to_id is not null
+        """,
+    ),
+    db.step(
+      "index_handover_for_need",
+      """
+        create unique index concurrently if not exists handover_for_need
+        on handover (need_id, shipment_id) where need_id is not null
+        """,
+    ),
+    db.step(
+      "index_handover_for_part",
+      """
+        create unique index concurrently if not exists handover_for_part
+        on handover (part_id, shipment_id) where part_id is not null
+        """,
+    ),
+
+    // This is for what does read a whole shipment: `consign`, `sites_hold_what_is_distributed` and
+    // a receipt.
+    db.step(
+      "index_handover_by_shipment",
+      """
+        create index concurrently if not exists handover_by_shipment
+        on handover (shipment_id)
+        where shipment_id is not null and (units > 0 or need_id is not null)
+        """,
+    ),
+
+    // `check_handover` is as it was, but with a lookup that `handover_for_part` fits.
+    db.step(
+      "use_new_handover_indexes",
+      """
+        drop index handover_by_office, handover_by_recipient;
+        alter table handover drop constraint handover_need_id_shipment_id_key,
+          drop constraint handover_part_id_shipment_id_key;
+
+        create or replace function check_handover() returns trigger language plpgsql
+        set enable_seqscan = off as $$
+        declare
+          holder_id bigint;
+        begin
+          if new.need_id is not null then
+            select case when site_id = new.to_id and unmet = new.still_unmet and not is_withdrawn
+              then request_id end into holder_id from need where id = new.need_id;
+          else
+            select case when office_id = new.to_id and unmet = new.still_unmet
+              then parent_id end into holder_id from request where id = new.part_id;
+          end if;
+
+          if (select office_id from request where id = holder_id) = new.office_id
+            and (exists (select 1 from handover
+                         where part_id = holder_id and shipment_id = new.shipment_id)
+              or (select request_id from shipment where id = new.shipment_id) = holder_id)
+          then
+            return null;
+          end if;
+
+          raise using errcode = '23R01', constraint = 'handover_follows_the_links';
+        end $$
+        """,
+    ),
   ]
 }

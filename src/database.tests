@@ -285,3 +285,21 @@ test "the database lets no request hold a closed one" {
       .contains("closed_is_loose")
   })
 }
+
+test "a shipment has one entry at most for each need and request, and places don't share a token" {
+  with_server(() => {
+    world = create_world()
+    _ = world.region.deliver(world.request_blankets().region, 30)
+    expect refusal("""
+      insert into handover (shipment_id, office_id, to_id, need_id, units, still_unmet)
+      select shipment_id, office_id, to_id, need_id, 0, still_unmet from handover where need_id = 1
+      """)
+      .contains("handover_for_need")
+    expect refusal("""
+      insert into handover (shipment_id, office_id, to_id, part_id, units, still_unmet)
+      select shipment_id, office_id, to_id, part_id, 0, still_unmet from handover where part_id = 1
+      """)
+      .contains("handover_for_part")
+    expect refusal("update place set token_hash = 'same'").contains("place_token_hash_key")
+  })
+}

@@ -42,9 +42,10 @@ fn confirm(place: Place, edit tx: Tx, id: Int, receipt: Receipt) -> Consignment 
 data Entry is Row { id: Int, office_id: Int, to_id: Int, need_id: Int?, part_id: Int?, held: Total }
 
 fn take_back(edit tx: Tx, turn: ReceiptTurn, shipment: Shipment, arrived: Total) {
+  // `units > 0` lets it use the index `handover_by_shipment`.
   entries = tx.all<Entry>("""
     select id, office_id, to_id, need_id, part_id, units - missing as held from {turn.handovers()}
-    where shipment_id = {shipment.id} and units > missing order by to_id
+    where shipment_id = {shipment.id} and units > 0 and units > missing order by to_id
     """)
   held = Map.of_pairs(entries.filter_map(entry => (try entry.need_id, entry.held)))
   served =
