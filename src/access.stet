@@ -165,6 +165,13 @@ fn places_from(top: Int) -> sql.Rows<Places> {
   Places.rows().where("id = {top} or above @> array[{top}::bigint]").read_only()
 }
 
+// The same places, in words that no index fits, so that Postgres finds a write's rows first and
+// then checks their places. It may otherwise expect one place where there are thousands, and look
+// for a request's lines again at each.
+fn OfficeTurn.places_under(self) -> sql.Rows<Places> {
+  Places.rows().where("array_position(above || id, {@office_id}) is not null").read_only()
+}
+
 // The place, those under it and those over it. What it loses is missing from all of their records.
 fn ReceiptTurn.places_in_line(self) -> sql.Rows<Places> {
   Places.rows()
@@ -216,7 +223,7 @@ pub fn Viewer.needs(self) -> sql.Rows<Needs> {
 }
 
 pub fn OfficeTurn.needs_under(self) -> sql.Writable<Needs, sql.Everyone> {
-  Needs.rows().where("site_id in (select place.id from {places_from(@office_id)})")
+  Needs.rows().where("site_id in (select place.id from {@places_under()})")
 }
 
 pub fn ReceiptTurn.needs_under(self) -> sql.Writable<Needs, sql.Everyone> {
@@ -238,7 +245,7 @@ pub fn OfficeTurn.own_requests(self) -> sql.Writable<Requests, sql.Everyone> {
 
 // Its own, and those of the offices under it.
 pub fn OfficeTurn.requests_under(self) -> sql.Writable<Requests, sql.Everyone> {
-  Requests.rows().where("office_id in (select place.id from {places_from(@office_id)})")
+  Requests.rows().where("office_id in (select place.id from {@places_under()})")
 }
 
 // The requests that may hold one of a place's. It can't see them, but when it needs less, so do
@@ -318,7 +325,7 @@ pub type Lists {}
 Lists is tables.Shared { name = "distribution_list" }
 
 pub fn OfficeTurn.lists_under(self) -> sql.Writable<Lists, sql.Everyone> {
-  Lists.rows().where("office_id in (select place.id from {places_from(@office_id)})")
+  Lists.rows().where("office_id in (select place.id from {@places_under()})")
 }
 
 pub fn ReceiptTurn.lists(self) -> sql.Writable<Lists, sql.Everyone> {
@@ -333,7 +340,7 @@ pub type Handovers {}
 Handovers is tables.Shared { name = "handover" }
 
 pub fn OfficeTurn.handovers_under(self) -> sql.Writable<Handovers, sql.Everyone> {
-  Handovers.rows().where("office_id in (select place.id from {places_from(@office_id)})")
+  Handovers.rows().where("office_id in (select place.id from {@places_under()})")
 }
 
 pub fn ReceiptTurn.handovers(self) -> sql.Writable<Handovers, sql.Everyone> {

@@ -553,5 +553,23 @@ pub Migrations is db.Schema {
         end $$
         """,
     ),
+
+    // A check of one line may look for it among all of its request's. These let it find it there
+    // without reading the others.
+    db.step(
+      "index_need_in_request",
+      "create index concurrently if not exists need_in_request on need (request_id, id)",
+    ),
+    db.step(
+      "index_request_in_parent",
+      "create index concurrently if not exists request_in_parent on request (parent_id, id)",
+    ),
+    db.step(
+      "index_line_in_request",
+      "create index concurrently if not exists line_in_request on line (request_id, need_id, part_id)",
+    ),
+    db.step("drop_need_by_request", "drop index concurrently if exists need_by_request"),
+    db.step("drop_request_by_parent", "drop index concurrently if exists request_by_parent"),
+    db.step("drop_line_by_request", "drop index concurrently if exists line_by_request"),
   ]
 }
