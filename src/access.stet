@@ -304,22 +304,24 @@ pub fn Viewer.shipments(self) -> sql.Rows<Shipments> {
   Shipments.rows().where("office_id in (select place.id from {@places()})").read_only()
 }
 
-// Beside each request is how much has `arrived` of its own deliveries. Whoever has the request may
-// see those. Unless some of one is missing, its office's receipt can't say less than its quantity.
+pub data WithArrived is Row { request: Request, arrived: i128 }
+
+// Beside each request is how much has arrived of its own deliveries, which whoever has it may see.
+// An office's receipt only has to be read if some of the delivery is missing. With `=` in place of
+// `between`, Postgres may look for each one among all of that office's consignments.
 pub fn with_arrived(requests: sql.Rows<Requests>) -> sql.Rows<WithArrived> {
   """
     select request.*, (
       select coalesce(sum(case when shipment.missing = 0 then shipment.quantity else (
         select consignment.due from {Consignments.rows()}
-        where consignment.shipment_id = shipment.id and consignment.place_id = shipment.office_id
+        where consignment.shipment_id = shipment.id
+          and consignment.place_id between shipment.office_id and shipment.office_id
       ) end), 0)
       from {Shipments.rows()} where shipment.request_id = request.id and shipment.source = 'delivery'
     ) as arrived
     from {requests}
     """
 }
-
-pub data WithArrived is Row { request: Request, arrived: i128 }
 
 pub type Lists {}
 Lists is tables.Shared { name = "distribution_list" }

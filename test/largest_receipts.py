@@ -54,9 +54,12 @@ with running():
         select max(unmet::numeric / quantity) - min(unmet::numeric / quantity) from need""")
     assert float(spread) < 2e-9
 
+    owed = whole["asked"] - (quantity - missing)
     missing += confirm_half("a district's", districts[0][0])[0]
     [site_id] = sql("select max(id) from place")
     missing += confirm_half("a site's", post(ADMIN, f"/places/{site_id}/token")["token"])[0]
     [shipment] = get(region, "/shipments")["items"]
     assert (shipment["distributed"], shipment["missing"]) == (quantity - missing, missing)
     assert get(region, f"/requests/{whole['id']}")["unmet"] == 10**9 + missing
+    [short] = get(region, "/requests?is_under_ordered=true")["items"]
+    assert (short["id"], short["under_ordered"]) == (whole["id"], 10**9 + missing - owed)
