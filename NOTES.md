@@ -1,9 +1,8 @@
 # Notes
 
 ## Open questions about the spec
-- Should a request reopen if something on its lines has since been combined again, or closed? The
-  ticket on reopening names neither case, and holding those again would break rule 4. For now it's
-  refused whole, even if they lack nothing, since a receipt can make them short again.
+- Should every route refuse a query name that it doesn't have? The ticket asks that only of lists,
+  so the others still ignore their query. `POST /needs/1/withdraw?quantity=5` withdraws all of it.
 
 ## Rules that must always hold
 1. Every unit of a shipment is received, left over or missing, exactly once, even when receipts are
@@ -60,7 +59,8 @@
   else. Its `unmet` is what those sites need now. Its other figures stay, and no stock is used again.
 - Only a closed request can be reopened (409 `not_closed`). It's refused while another request holds
   anything on its lines (409 `already_combined`), or else while a lower request on them is closed
-  (409 `lower_request_closed`).
+  (409 `lower_request_closed`). It's refused whole, even if that line lacks nothing, since a receipt
+  can make it short again.
 - Stock is shared by the same rule as a delivery, and can't be more than the sites still need (409
   `more_than_needed`). The service keeps no inventory.
 - A delivery may be more than was asked for, even to a filled request. What's left over stays with
@@ -68,6 +68,8 @@
 - A repeat of a shipment with its key gets it as first answered for a day, and then as it now
   stands, and restores nothing. That key with another shipment gets 409 `key_reused`. After a day, a
   repeat of combining with stock gets a 409.
+- A shipment that was stored before keys were kept counts once only for its first day. If it's sent
+  again after that, it counts again, despite rule 6.
 - For its first day, a key's repeat has to have the same body, byte for byte, or gets 409 `key_reused`.
 - Units count as received once they're on a list, until a receipt takes them back.
 - A place can send a receipt at any time, even after closing. It can repeat or lower it, but never
@@ -89,8 +91,11 @@
   An office whose sites lacked nothing gets no list, unless it recorded the shipment.
 - While a place's write is being saved, those over it and under it wait to write about the same item.
   For the largest shipment, or a receipt for it, that's a few seconds.
+- A crowd of writers waiting behind the largest shipment, or its receipts, can hold up other regions
+  for a few seconds, even for reads. It doesn't hold up replacing a token.
 - A need is for at most 10^9 units, a carton 10^6 and a shipment 10^14. A request has at most 2,000
   lines of its own, and 20,000 with those under it (409 `too_many_lines`).
+- A body of over 64 KiB gets 413, even on a route that takes none.
 - There are no quotas. A site can add any number of needs, and an office any number of shipments.
 - An admin sets up the places and the items, and each site and office has one token.
 - Calls that were under way when their token was replaced may still finish. That includes any that

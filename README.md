@@ -242,8 +242,14 @@ whose request wasn't read, cause a panic, and then nothing is saved.
 - What's listed as waiting, and when a site may ask again.
 - Who may see and do what, both between regions and within one. Two servers that differ in one
   district's records give another district the same replies, apart from the ids of new records.
+- That the admin can replace any token while any kind of write is under way, even with a crowd
+  waiting behind it.
+- That each write refuses a body that it doesn't take, and changes nothing, and that each list
+  refuses a name that it doesn't have.
 - That two writes at once end as they would one after the other, and that neither has to start
   again. Each pair of kinds is tried.
 - Real size. Scripts race two real copies, and run the largest request, whose delivery takes about
   five seconds, even while other offices work or if Postgres made its plans for small tables. A
-  receipt for half of it takes about as long, and reopening it takes under a second.
+  receipt for half of it takes about as long, and reopening it takes under a second. One goes through
+  9,990 districts after only small deliveries. After six other histories, a wide request is checked
+  to read only a few rows for each line.

@@ -1,4 +1,6 @@
 # Reviews
+Each is as it was written. Since then the bug and gaps 1, 11 and 12 have been dealt with, and the
+owner has settled 8 as built. The others stay as they are, and NOTES.md admits 7, 13 and 14.
 
 ## 2027-01-09, at 9499805: no bug found
 
